@@ -1,0 +1,45 @@
+fn parse_rows(rows: Str) -> Track { parse("time,ra_deg,dec_deg\n{rows}") }
+
+test "columns are found by name, and times may have any offset" {
+  track = parse(
+    "dec_deg,note,time,ra_deg\r\n-90,a,1970-01-01T00:00:00Z,360\r\n12.5,,1970-01-01T01:00:01.25+01:00,0"
+  )
+  expect track.points == [
+    Point { time_ms: 0, right_ascension: 360.0, declination: -90.0 },
+    Point { time_ms: 1250, right_ascension: 0.0, declination: 12.5 },
+  ]
+  expect track.start_ms() == 0 and track.end_ms() == 1250
+}
+
+test "a track needs two points" {
+  expect parse_rows(each("", "2027-01-07T00:00:00Z,1,2")) fails Invalid.too_short
+}
+
+test "a time that repeats or goes back is refused" {
+  expect parse_rows(
+    "1970-01-01T00:00:02Z,1,2\n1970-01-01T00:00:02Z,1,2"
+  ) fails Invalid.out_of_order(2000)
+  expect parse_rows(
+    "1970-01-01T00:00:02Z,1,2\n1970-01-01T00:00:01Z,1,2"
+  ) fails Invalid.out_of_order(1000)
+}
+
+test "a time between two milliseconds is refused" {
+  fraction = each("0005", "000000001")
+  expect parse_rows("2027-01-07T00:00:00.{fraction}Z,1,2") fails Invalid.finer_than_ms(2)
+}
+
+test "an angle that's out of range or isn't a number is refused" {
+  bad = each("nan", "inf", "", "12h")
+  expect parse_rows("2027-01-07T00:00:00Z,{each(bad, "-0.1", "360.1")},0") fails csv.RecordError {
+    column: "ra_deg",
+    line: 2,
+    ..,
+  }
+
+  expect parse_rows("2027-01-07T00:00:00Z,0,{each(bad, "-90.1", "90.1")}") fails csv.RecordError {
+    column: "dec_deg",
+    line: 2,
+    ..,
+  }
+}
