@@ -1,0 +1,116 @@
+// A plain model of the sky, from the textbook's spherical trigonometry, and passes to try on it.
+// It calls none of the program's geometry, so that one slip can't change both.
+import ./sky
+import ./track
+
+fn sin(degrees: F64) -> F64 { degrees.to_radians().sin() }
+fn cos(degrees: F64) -> F64 { degrees.to_radians().cos() }
+fn atan2(y: F64, x: F64) -> F64 { y.atan2(x).to_degrees() }
+
+// The angle on the sky between two pointings, in degrees, by Vincenty's formula.
+pub fn separation(a: sky.Angles, b: sky.Angles) -> F64 {
+  turn = b.azimuth - a.azimuth
+  across = cos(b.altitude) * sin(turn)
+  along = cos(a.altitude) * sin(b.altitude) - sin(a.altitude) * cos(b.altitude) * cos(turn)
+  atan2(
+    across.hypot(along),
+    sin(a.altitude) * sin(b.altitude) + cos(a.altitude) * cos(b.altitude) * cos(turn),
+  )
+}
+
+// The right ascension and declination that are `part` of the way along a great circle.
+fn along_great_circle(a: track.Point, b: track.Point, part: F64) -> (F64, F64) {
+  arc = separation(
+    sky.Angles { azimuth: a.right_ascension, altitude: a.declination },
+    sky.Angles { azimuth: b.right_ascension, altitude: b.declination },
+  )
+  if arc == 0.0 { return (a.right_ascension, a.declination) }
+
+  weight_a = sin((1.0 - part) * arc)
+  weight_b = sin(part * arc)
+  flat_a = weight_a * cos(a.declination)
+  flat_b = weight_b * cos(b.declination)
+  x = flat_a * cos(a.right_ascension) + flat_b * cos(b.right_ascension)
+  y = flat_a * sin(a.right_ascension) + flat_b * sin(b.right_ascension)
+  (atan2(y, x), atan2(weight_a * sin(a.declination) + weight_b * sin(b.declination), x.hypot(y)))
+}
+
+pub data Scene { points: List<track.Point>, site: sky.Site }
+
+pub fn Scene.pass(self) -> sky.Pass { sky.Pass.new(track.Track.new(@points), @site) }
+
+// Where the target is `extra_ms` after `time_ms`.
+pub fn Scene.target_at(self, time_ms: Int, extra_ms: F64 = 0.0) -> sky.Angles {
+  var i = 1
+  while i < @points.size - 1 and F64(@points[i].time_ms - time_ms) < extra_ms { i += 1 }
+  (a, b) = (@points[i - 1], @points[i])
+  part = (F64(time_ms - a.time_ms) + extra_ms) / F64(b.time_ms - a.time_ms)
+  (right_ascension, declination) = along_great_circle(a, b, part)
+
+  days = (F64(time_ms) + extra_ms) / 86_400_000.0 - 10_957.5
+  sidereal_hours = 18.697_374_558 + 24.065_709_824_419_08 * days
+  hour_angle = 15.0 * sidereal_hours + @site.longitude - right_ascension
+
+  latitude = @site.latitude
+  up = sin(latitude) * sin(declination) + cos(latitude) * cos(declination) * cos(hour_angle)
+  north = cos(latitude) * sin(declination) - sin(latitude) * cos(declination) * cos(hour_angle)
+  east = -cos(declination) * sin(hour_angle)
+  sky.Angles { azimuth: atan2(east, north), altitude: atan2(up, north.hypot(east)) }
+}
+
+// At noon on 2000-01-01, this right ascension is on the meridian of Greenwich.
+pub const noon_ms = 946_728_000_000
+pub const meridian = 280.460_618_37
+
+pub fn point(after_noon_ms: Int, right_ascension: F64, declination: F64) -> track.Point {
+  track.Point { time_ms: noon_ms + after_noon_ms, right_ascension, declination }
+}
+
+// A site at latitude 40 on the meridian of Greenwich.
+pub fn scene(take points: List<track.Point>) -> Scene {
+  Scene { points, site: sky.Site { latitude: 40.0, longitude: 0.0 } }
+}
+
+// Two hours of a star that passes `miss` degrees north of the zenith at noon.
+pub fn star(miss: F64) -> Scene {
+  scene([point(-3_600_000, meridian, 40.0 + miss), point(3_600_000, meridian, 40.0 + miss)])
+}
+
+// A satellite that goes north at a degree a second, and is about `miss` degrees of right ascension
+// east of the zenith at noon.
+pub fn satellite(miss: F64) -> Scene {
+  scene([point(-45_000, meridian + miss, -5.0), point(45_000, meridian + miss, 85.0)])
+}
+
+// The recipe for a generated scene. Its points are scattered around the zenith, by anything from a
+// hundredth of a degree to much of the sky.
+pub data Recipe { latitude: Tilt, longitude: Turn, spread: Spread, first: Hop, hops: Hops }
+pub data Hop { length: Length, east: i8, north: i8 }
+pub type Hops = List<Hop> where 1 <= it.size <= 4
+pub type Tilt = Int where -90 <= it <= 90
+pub type Turn = Int where -180 <= it <= 180
+
+pub table Spread | degrees_per_unit: F64 {
+  wide           | 0.4
+  near           | 0.02
+  keyhole        | 0.000_1
+}
+
+pub table Length | ms: Int {
+  minutes        | 300_000
+  seconds        | 3001
+  hours          | 7_200_000
+}
+
+pub fn Recipe.scene(self) -> Scene {
+  var points = List<track.Point>(), elapsed_ms = 0
+  for hop in [@first] + @hops {
+    if not points.is_empty() { elapsed_ms += hop.length.ms }
+    overhead = meridian + F64(@longitude) + F64(elapsed_ms) / 239_344.7
+    right_ascension = (overhead + F64(hop.east) * @spread.degrees_per_unit).floor_mod(360.0)
+    declination = (F64(@latitude) + F64(hop.north) * @spread.degrees_per_unit).clamp(-90.0, 90.0)
+    points.push(point(elapsed_ms, right_ascension, declination))
+  }
+
+  Scene { points, site: sky.Site { latitude: F64(@latitude), longitude: F64(@longitude) } }
+}
