@@ -1,5 +1,6 @@
 // A plain model of the sky, from the textbook's spherical trigonometry, and passes to try on it.
 // It calls none of the program's geometry, so that one slip can't change both.
+import ./interpolation { Waypoint }
 import ./sky
 import ./track
 
@@ -56,6 +57,34 @@ pub fn Scene.target_at(self, time_ms: Int, extra_ms: F64 = 0.0) -> sky.Angles {
   north = cos(latitude) * sin(declination) - sin(latitude) * cos(declination) * cos(hour_angle)
   east = -cos(declination) * sin(hour_angle)
   sky.Angles { azimuth: atan2(east, north), altitude: atan2(up, north.hypot(east)) }
+}
+
+// How far from the target a mount points, `elapsed_ms` into its move between two waypoints.
+fn Scene.error_at(self, from: Waypoint, to: Waypoint, elapsed_ms: F64) -> F64 {
+  part = elapsed_ms / F64(to.time_ms - from.time_ms)
+  mount = sky.Angles {
+    azimuth: F64(from.azimuth_deg) * (1.0 - part) + F64(to.azimuth_deg) * part,
+    altitude: F64(from.altitude_deg) * (1.0 - part) + F64(to.altitude_deg) * part,
+  }
+
+  separation(mount, @target_at(from.time_ms, elapsed_ms))
+}
+
+// The worst error between two waypoints, at evenly spaced times and at the track's own points.
+pub fn Scene.worst_error(self, from: Waypoint, to: Waypoint, steps: Int) -> F64 {
+  var worst = 0.0
+  for step in 0..=steps {
+    elapsed_ms = F64(to.time_ms - from.time_ms) * F64(step) / F64(steps)
+    worst = max(worst, @error_at(from, to, elapsed_ms))
+  }
+
+  for corner in @points {
+    if from.time_ms < corner.time_ms < to.time_ms {
+      worst = max(worst, @error_at(from, to, F64(corner.time_ms - from.time_ms)))
+    }
+  }
+
+  worst
 }
 
 // At noon on 2000-01-01, this right ascension is on the meridian of Greenwich.

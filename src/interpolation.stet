@@ -1,0 +1,77 @@
+// Waypoints, and how far from the true path a mount strays when it moves each axis at a steady rate
+// from one to the next.
+import ./sky { Pass }
+import ./track { UnixMs }
+
+// An exact decimal, so that the angles that are checked here are the ones that are sent.
+pub type Degrees = Decimal(6)
+
+// The azimuth carries on past 360 and below 0, so a straight line never goes the long way around.
+pub data Waypoint { time_ms: UnixMs, azimuth_deg: Degrees, altitude_deg: Degrees }
+
+fn rounded(degrees: F64, rounding: Round) -> Degrees {
+  Degrees.from_float(degrees, rounding) else panic("an angle on the path is finite")
+}
+
+// The waypoint on the true path at that time. Its azimuth is within half a turn of `near_azimuth`.
+pub fn waypoint_at(pass: Pass, time_ms: UnixMs, near_azimuth: Degrees) -> Waypoint {
+  claim result.time_ms == time_ms
+
+  angles = sky.angles_of(pass.direction_at(time_ms))
+  turns = ((F64(near_azimuth) - angles.azimuth) / 360.0).round()
+  Waypoint {
+    time_ms,
+    azimuth_deg: rounded(angles.azimuth + 360.0 * turns, :half_even),
+    altitude_deg: rounded(angles.altitude, :half_even),
+  }
+}
+
+// The most that the bound adds, in radians, for what may happen between two samples. It's about a
+// thousandth of a degree.
+const max_allowance = 0.000_017
+
+// Covers the rounding of floats, which is largest for dates that are thousands of years away.
+const rounding_allowance: Degrees = 0.000_001
+
+// Returns an angle on the sky that the error doesn't exceed at any instant between two waypoints.
+//
+// Samples alone could step over the keyhole. But a unit vector that's carried by two steady
+// rotations accelerates by at most the square of the sum of their rates. That describes the mount,
+// and also the target within one leg. And a vector whose acceleration is at most A is within
+// A h^2 / 8 of the line between two samples that are h apart. So the distance from the mount's
+// direction to the target's is at most its largest sample, plus that allowance.
+pub fn error_bound(pass: Pass, from: Waypoint, to: Waypoint) -> Degrees {
+  require from.time_ms < to.time_ms
+
+  gap_ms = F64(to.time_ms - from.time_ms)
+  azimuth_rate = F64(to.azimuth_deg - from.azimuth_deg) / gap_ms
+  altitude_rate = F64(to.altitude_deg - from.altitude_deg) / gap_ms
+  mount_turn_per_ms = (azimuth_rate.abs() + altitude_rate.abs()).to_radians()
+
+  var distance = 0.0
+  for leg in pass.legs_between(from.time_ms, to.time_ms) {
+    start_ms = max(leg.start_ms, from.time_ms)
+    length_ms = F64(min(leg.end_ms, to.time_ms) - start_ms)
+    acceleration = mount_turn_per_ms.powi(2) + leg.turn_per_ms().powi(2)
+    steps = (length_ms * (acceleration / (8.0 * max_allowance)).sqrt()).ceil().to_int()
+      else panic("a leg turns by a finite angle")
+    step_ms = length_ms / F64(steps)
+    allowance = acceleration * step_ms.powi(2) / 8.0
+
+    for step in 0..=steps {
+      offset_ms = step_ms * F64(step)
+      elapsed_ms = F64(start_ms - from.time_ms) + offset_ms
+      mount = sky.Angles {
+        azimuth: F64(from.azimuth_deg) + azimuth_rate * elapsed_ms,
+        altitude: F64(from.altitude_deg) + altitude_rate * elapsed_ms,
+      }
+
+      target = pass.direction_on(leg, F64(start_ms - leg.start_ms) + offset_ms)
+      distance = max(distance, (mount.direction() - target).length() + allowance)
+    }
+  }
+
+  // No two unit vectors are more than 2 apart, whatever the allowance adds.
+  angle = 2.0 * (min(distance, 2.0) / 2.0).asin()
+  rounded(angle.to_degrees(), :ceiling) + rounding_allowance
+}
