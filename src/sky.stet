@@ -30,7 +30,7 @@ pub fn angles_of(direction: Direction) -> Angles {
 // Greenwich mean sidereal time, counted from noon on 2000-01-01.
 const epoch_ms = 946_728_000_000
 const sidereal_degrees_at_epoch = 280.460_618_37
-const sidereal_degrees_per_ms = 360.985_647_366_29 / 86_400_000.0
+const sidereal_degrees_per_ms = 360.985_647_366_286_2 / 86_400_000.0
 
 // The stretch between two of a track's points, along which the target turns steadily among the
 // stars. `turn` is the axis of that rotation, times its angle in radians.

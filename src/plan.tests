@@ -1,0 +1,82 @@
+import ./model { meridian, noon_ms, point }
+
+// Plans a scene, and checks the plan against the model.
+fn checked_plan(scene: model.Scene) -> Plan {
+  plan = choose(scene.pass())
+  waypoints = plan.waypoints
+  expect waypoints[0].time_ms == scene.points[0].time_ms
+  expect waypoints[waypoints.size - 1].time_ms == scene.points[scene.points.size - 1].time_ms
+  expect 0 <= waypoints[0].azimuth_deg <= 360
+
+  for waypoint in waypoints {
+    mount = sky.Angles { azimuth: F64(waypoint.azimuth_deg), altitude: F64(waypoint.altitude_deg) }
+    expect model.separation(mount, scene.target_at(waypoint.time_ms)) < 0.000_001
+  }
+
+  var real = 0.0
+  for i in 1..waypoints.size {
+    expect (waypoints[i].azimuth_deg - waypoints[i - 1].azimuth_deg).abs() <= 180
+    real = max(real, scene.worst_error(waypoints[i - 1], waypoints[i], 101))
+  }
+
+  expect real <= F64(plan.worst_error) <= real + 0.002
+  expect real < 0.1
+  plan
+}
+
+test "any track is followed within a tenth of a degree" (recipe: model.Recipe) {
+  _ = checked_plan(recipe.scene())
+}
+
+test "a star or a satellite is followed however close it comes to the zenith" {
+  miss = each(0.0, 1e-9, 0.001, -0.05, 0.09, 0.1, -0.5, 3.0)
+  expect checked_plan(model.star(miss)).waypoints.size < 40
+  expect checked_plan(model.satellite(miss)).waypoints.size < 40
+}
+
+test "gaps are shorter where the azimuth swings than where it's slow" {
+  waypoints = checked_plan(each(model.star(0.3), model.satellite(0.3))).waypoints
+  var moves = List<(F64, Int)>()
+  for i in 1..waypoints.size {
+    gap_ms = waypoints[i].time_ms - waypoints[i - 1].time_ms
+    swing = F64(waypoints[i].azimuth_deg - waypoints[i - 1].azimuth_deg).abs()
+    moves.push((swing / F64(gap_ms), gap_ms))
+  }
+
+  moves.sort_by(((rate, _)) => rate)
+  expect moves[moves.size - 1].1 * 10 < moves[0].1
+}
+
+test "the azimuth carries on through north instead of jumping" {
+  waypoints = checked_plan(model.star(5.0)).waypoints
+  expect waypoints[0].azimuth_deg > 0 and waypoints[waypoints.size - 1].azimuth_deg < 0
+}
+
+test "the nadir is a keyhole too" {
+  under_foot = model.scene([-3_600_000, 3_600_000].map(ms => point(ms, meridian - 180.0, -40.0)))
+  expect checked_plan(under_foot).waypoints.all(waypoint => waypoint.altitude_deg < 0)
+}
+
+test "a target that stays at the zenith needs only its ends" {
+  points = [point(0, 0.0, 90.0), point(86_400_000, 0.0, 90.0)]
+  at_the_pole = model.Scene { points, site: sky.Site { latitude: 90.0, longitude: 0.0 } }
+  expect checked_plan(at_the_pole).waypoints.size == 2
+}
+
+test "a track of one millisecond has two waypoints" {
+  expect checked_plan(model.scene([point(0, 10.0, 10.0), point(1, 10.0, 10.0)])).waypoints.size == 2
+}
+
+test "dates far from now are followed too" {
+  shift_ms = each(-63_000_000_000_000, 252_000_000_000_000)
+  _ = checked_plan(model.scene([0, 86_400_000].map(ms => point(shift_ms + ms, meridian, 40.0))))
+}
+
+test "a millisecond that misses the aim is still allowed up to a tenth of a degree, and no further" {
+  // Across the zenith, the error is half of the distance moved.
+  just_inside = model.scene([point(0, meridian, 39.902), point(1, meridian, 40.098)])
+  expect checked_plan(just_inside).worst_error > 0.098
+
+  just_outside = model.scene([point(0, meridian, 39.899), point(1, meridian, 40.101)])
+  expect choose(just_outside.pass()) fails TooFast { time_ms: noon_ms }
+}
