@@ -1,0 +1,25 @@
+// Splits waypoints into batches that fit the controller.
+import ./interpolation { Waypoint }
+
+pub type BatchSize = Int where it >= 1, "must be at least 1"
+
+pub fn split(waypoints: [Waypoint], batch_size: BatchSize) -> List<List<Waypoint>> {
+  // End to end, the batches are the waypoints: each of them once, in order.
+  claim result.flat_map(batch => batch) == waypoints
+  claim every batch in result { 1 <= batch.size <= batch_size }
+
+  // No request is wasted, since only the last batch has room to spare.
+  claim every i in 0..result.size - 1 { result[i].size == batch_size }
+
+  var batches = List<List<Waypoint>>(), done = 0
+  while done < waypoints.size {
+    invariant 0 <= done <= waypoints.size
+    invariant batches.flat_map(batch => batch) == waypoints[..done]
+
+    end = done + min(batch_size, waypoints.size - done)
+    batches.push(copy waypoints[done..end])
+    done = end
+  }
+
+  batches
+}
