@@ -1,5 +1,6 @@
 // Waypoints, and how far from the true path a mount strays when it moves each axis at a steady rate
 // from one to the next.
+import json { Json }
 import ./sky { Pass }
 import ./track { UnixMs }
 
@@ -8,6 +9,7 @@ pub type Degrees = Decimal(6)
 
 // The azimuth carries on past 360 and below 0, so a straight line never goes the long way around.
 pub data Waypoint { time_ms: UnixMs, azimuth_deg: Degrees, altitude_deg: Degrees }
+pub Waypoint is Json
 
 fn rounded(degrees: F64, rounding: Round) -> Degrees {
   Degrees.from_float(degrees, rounding) else panic("an angle on the path is finite")

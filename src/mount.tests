@@ -1,0 +1,102 @@
+// These tests play the controller byte by byte, on a simulated network and clock.
+import client
+import fake_net
+import test_peers { Step, response_steps, with_peers }
+
+with fake_net, Http = client.new_pool(quiet: true)
+
+data Arrival { at_ms: Int, message: Text }
+data Session { arrivals: List<Arrival>, stopped: Stopped? }
+
+const two_a_second = Limit { requests: 2, per: 1s }
+
+// The one waypoint in each batch has the batch's position as its time.
+fn numbered_batches(count: Int) -> List<List<Waypoint>> {
+  List.filled_by(count, i => [Waypoint { time_ms: i, azimuth_deg: -1.5, altitude_deg: 89.000_001 }])
+}
+
+fn Session.batch_numbers(self) -> List<Int> {
+  @arrivals.map(arrival => {
+    (_, some(body)) = arrival.message.cut_text("\r\n\r\n") else panic("there's no body")
+    Int(json.decode<Body>(body).waypoints[0].time_ms)
+  })
+}
+
+fn Session.gap_ms(self, i: Int) -> Int { @arrivals[i].at_ms - @arrivals[i - 1].at_ms }
+
+// Streams `count` batches to a controller that answers from `script`, and accepts once that's used.
+fn play(
+  count: Int,
+  script: [List<Step>],
+  limit: Limit = two_a_second,
+  server: test_peers.Server = test_peers.Server { port: 80 },
+) -> Session {
+  site = web.site("http://mount:80")
+  var arrivals = List<Arrival>()
+  run = with_peers(
+    100h,
+    [server],
+    [],
+    (event, received) => {
+      message = test_peers.read_http_message(edit received) else return []
+      arrivals.push(Arrival { at_ms: event.at_ms, message })
+      script.get(arrivals.size - 1) else response_steps(0, 200, "")
+    },
+    () => {
+      var stopped: Stopped? = none
+      stream(site, limit, numbered_batches(count)) catch e { stopped = e }
+      Session { arrivals: [], stopped }
+    },
+  )
+  expect run.unfinished_steps.is_empty()
+  Session { ..run.result else panic("the stream never ended"), arrivals }
+}
+
+test "a batch is posted as JSON" {
+  message = play(1, []).arrivals[0].message
+  expect message.starts_with("POST /waypoints HTTP/1.1\r\n")
+  expect message.lower_ascii().contains("content-type: application/json")
+  expect message.ends_with(
+    `{"waypoints":[{"time_ms":0,"azimuth_deg":-1.500000,"altitude_deg":89.000001}]}`
+  )
+}
+
+test "batches arrive in order, as fast as the limit allows and no faster" {
+  requests = each(1, 3, 7)
+  session = play(20, [], Limit { requests, per: 1s })
+  expect session.stopped is none and session.batch_numbers() == List.filled_by(20, i => i)
+  expect session.arrivals[0].at_ms * requests >= 1000
+  for i in 1..20 { expect 1000 <= session.gap_ms(i) * requests <= 1150 }
+}
+
+test "a request that's slow to arrive doesn't bunch up with the next" {
+  server = test_peers.Server { port: 80, dials: [:delay(3000), :delay(0)] }
+  session = play(3, [], server: server)
+  expect session.arrivals[0].at_ms >= 3500
+  expect session.gap_ms(1) >= 500 and session.gap_ms(2) >= 500
+}
+
+test "a refusal stops the stream, and gives the controller's reason" {
+  session = play(3, [response_steps(5, 202, ""), response_steps(5, 422, "below the horizon")])
+  expect session.batch_numbers() == [0, 1]
+  expect session.stopped == Stopped {
+    accepted: 1,
+    outcome: :not_taken,
+    reason: "the controller answered 422 below the horizon",
+  }
+}
+
+test "a batch that may have been taken is never sent again" {
+  answer = each(
+    response_steps(5, 500, ""),
+    response_steps(5, 503, ""),
+    response_steps(5, 302, ""),
+    [Step { action: :close }],
+    [Step { action: :reset }],
+    [test_peers.send(0, "not HTTP\r\n\r\n")],
+    [],
+  )
+  session = play(3, [response_steps(5, 200, ""), answer])
+  expect session.batch_numbers() == [0, 1]
+  expect session.stopped is some(Stopped { accepted: 1, outcome: :unknown, .. })
+}
