@@ -50,23 +50,77 @@ fn describe(sent: web.SendResult) -> Text {
   "the controller answered {response.status} {response.lossy_text()}".trim()
 }
 
+// The wait that the controller asked for, with a batch that it accepted or one that it put off. If
+// it only says that there were too many requests, a whole period clears its count.
+fn requested_wait(sent: web.SendResult, limit: Limit) -> Duration? {
+  :response(response) = sent else return none
+  if response.retry_after(Clock.now(), limit: forever) is some(wait) { return wait }
+  if response.status == 429 { limit.per } else { none }
+}
+
+// How long to wait after each failure to connect in a row, before giving up.
+const reconnect_waits = [1s, 2s, 4s, 8s]
+
+// Returns once the controller has accepted the batch.
 fn deliver(api: web.Client, limit: Limit, batch: [Waypoint]) {
-  rate_limit.wait_for_turn(Turns) catch _ {
-    fail Undelivered { outcome: :not_taken, reason: "the wait for a turn was canceled" }
+  // Every request has a turn of its own.
+  claim before post(_, _) {
+    last rate_limit.wait_for_turn returned _
+      and post.calls.size < rate_limit.wait_for_turn.calls.size
   }
 
-  sent = post(api, batch)
+  // It sends only this batch, and again only if every earlier try is known not to have been taken.
+  claim before post(_, posted) {
+    posted == batch and every post(_, _) returned earlier { earlier.shows_not_done() }
+  }
 
-  // The controller counts a request when it arrives, which may be as late as its answer.
-  Turns.pause(limit.spacing())
+  claim if succeeds {
+    last post(_, _) returned :response(answer) and 200 <= answer.status <= 299
+  }
 
-  if sent is :response(response) and response.ok() { return }
-  outcome: Outcome = if sent.shows_not_done() { :not_taken } else { :unknown }
-  fail Undelivered { outcome, reason: describe(sent) }
+  var failed_connections = 0
+  loop {
+    rate_limit.wait_for_turn(Turns) catch _ {
+      fail Undelivered { outcome: :not_taken, reason: "the wait for a turn was canceled" }
+    }
+
+    sent = post(api, batch)
+
+    // The controller counts a request when it arrives, which may be as late as its answer.
+    Turns.pause(limit.spacing())
+    wait = requested_wait(sent, limit)
+    if wait is some(duration) { Turns.pause(duration) }
+
+    if sent is :response(response) and response.ok() { return }
+    if not sent.shows_not_done() {
+      fail Undelivered { outcome: :unknown, reason: describe(sent) }
+    }
+
+    if sent.status() is some(429 | 503) and wait is some(duration) {
+      failed_connections = 0
+      Log.line("keyhole: the controller is busy, so waiting {duration}")
+    } else if sent is :not_sent(cause)
+        and not cause.is_lasting()
+        and reconnect_waits.get(failed_connections) is some(duration) {
+      failed_connections += 1
+      Turns.pause(duration)
+      Log.line("keyhole: {cause.reason()}, so trying again in {duration}")
+    } else {
+      fail Undelivered { outcome: :not_taken, reason: describe(sent) }
+    }
+  }
 }
 
 // Sends the batches in order, and stops at the first that isn't accepted.
 pub fn stream(site: web.Site, limit: Limit, batches: [List<Waypoint>]) {
+  claim before deliver(_, _, batch) {
+    deliver never failed
+      and deliver.calls.size < batches.size
+      and batch == batches[deliver.calls.size]
+  }
+
+  claim if succeeds { deliver never failed and deliver.calls.size == batches.size }
+
   api = web.Client { site, timeout: 10s }
   with Turns = rate_limit.Limiter.new(rate_limit.WindowLimit { n: 1, per: limit.spacing() }) {
     // Another run may have only just ended.

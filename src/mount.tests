@@ -100,3 +100,98 @@ test "a batch that may have been taken is never sent again" {
   expect session.batch_numbers() == [0, 1]
   expect session.stopped is some(Stopped { accepted: 1, outcome: :unknown, .. })
 }
+
+// ## Waits
+
+fn asks_to_wait(status: Int, retry_after: Str) -> List<Step> {
+  head = "HTTP/1.1 {status} X\r\nretry-after: {retry_after}\r\ncontent-length: 0\r\n\r\n"
+  [test_peers.send(0, head), Step { action: :close }]
+}
+
+test "a batch that's put off is sent again after the wait, however long that is" {
+  seconds = each(7, 200_000)
+  session = play(2, [asks_to_wait(each(429, 503), "{seconds}")])
+  expect session.stopped is none and session.batch_numbers() == [0, 0, 1]
+  expect 0 <= session.gap_ms(1) - seconds * 1000 <= 50
+  expect 500 <= session.gap_ms(2) <= 600
+}
+
+test "a wait that comes with an acceptance holds back the next batch" {
+  session = play(2, [asks_to_wait(200, "7")])
+  expect session.batch_numbers() == [0, 1] and session.gap_ms(1) >= 7000
+}
+
+// The simulated clock starts just after 09:00.
+test "a wait may be given as a date" {
+  session = play(1, [asks_to_wait(429, "Mon, 01 Mar 2027 09:10:00 GMT")])
+  expect session.batch_numbers() == [0, 0] and 590_000 <= session.gap_ms(1) <= 601_000
+}
+
+test "a wait is heard even if its header comes well after the status" {
+  slow = [
+    test_peers.send(0, "HTTP/1.1 429 X\r\n"),
+    test_peers.send(900, "retry-after: 30\r\ncontent-length: 0\r\n\r\n"),
+    Step { action: :close },
+  ]
+  expect play(1, [slow]).gap_ms(1) >= 30_900
+}
+
+test "a 429 with no usable wait holds back for a whole period" {
+  answer = each(response_steps(0, 429, ""), asks_to_wait(429, "soon"))
+  session = play(1, [answer], Limit { requests: 100, per: 60s })
+  expect session.batch_numbers() == [0, 0] and session.gap_ms(1) >= 60_000
+}
+
+test "a refusal is final even if it names a wait" {
+  session = play(1, [asks_to_wait(400, "1")])
+  expect session.batch_numbers() == [0]
+  expect session.stopped is some(Stopped { accepted: 0, outcome: :not_taken, .. })
+}
+
+test "a controller that starts late is tried again, and one that never starts is given up" {
+  late = play(2, [], server: test_peers.Server { port: 80, opens_at_ms: 15_000 })
+  expect late.stopped is none and late.batch_numbers() == [0, 1]
+
+  absent = play(2, [], server: test_peers.Server { port: 80, opens_at_ms: 16_000 })
+  expect absent.arrivals.is_empty()
+  expect absent.stopped is some(Stopped { accepted: 0, outcome: :not_taken, .. })
+}
+
+data Reply { wait_seconds: WaitSeconds?, delay_ms: u8 }
+type WaitSeconds = Int where 0 <= it <= 3
+type Replies = List<Reply> where it.size <= 24
+type FewRequests = Int where 1 <= it <= 5
+
+test "whatever waits are asked for, each batch is accepted once and the limit is kept" (
+  replies: Replies,
+  requests: FewRequests,
+) {
+  script = replies.map(reply => {
+    var steps = if reply.wait_seconds is some(seconds) {
+      asks_to_wait(429, "{seconds}")
+    } else {
+      response_steps(0, 200, "")
+    }
+
+    steps[0].after_ms = Int(reply.delay_ms)
+    steps
+  })
+
+  session = play(8, script, Limit { requests, per: 2s })
+  expect session.stopped is none
+
+  var accepted = List<Int>()
+  for i, number in session.batch_numbers() {
+    if replies.get(i)?.wait_seconds is some(seconds) {
+      expect session.gap_ms(i + 1) >= Int(replies[i].delay_ms) + seconds * 1000
+    } else {
+      accepted.push(number)
+    }
+
+    if i >= requests {
+      expect session.arrivals[i].at_ms - session.arrivals[i - requests].at_ms > 2000
+    }
+  }
+
+  expect accepted == [0, 1, 2, 3, 4, 5, 6, 7]
+}
