@@ -1,6 +1,9 @@
 // These tests run the real main on a simulated machine.
+import json
 import time
-import server/scenarios { CommandResult, run_command, write_file }
+import server/scenarios {
+  CommandResult, FakeResponse, PeerRequest, Peers, peer_address, run_command, set_peer, write_file,
+}
 import ./interpolation { Degrees, Waypoint }
 import ./model
 
@@ -95,5 +98,119 @@ test "a missing file or a site that's off the Earth is refused" {
   with_tool(() => {
     outcome = run_command("plan {arguments}")
     expect outcome.exit_code == 2 and outcome.stdout == "" and outcome.stderr.contains(reason)
+  })
+}
+
+// ## Sending
+
+// A controller that takes `send_command`'s limits, and has room for `capacity` waypoints.
+shared type FakeMount {
+  waypoints: List<Waypoint> = [],
+  request_times: List<MonotonicTime> = [],
+  capacity: Int = 1000,
+}
+
+FakeMount is Peers {
+  fn respond(edit self, request: PeerRequest) -> FakeResponse {
+    expect request.route == ["POST", "api", "waypoints"]
+    now = Clock.monotonic()  // A simulation may set the date back.
+    @request_times.push(now)
+    expect @request_times.count(at => now - at <= 1s) <= 2
+
+    batch = json.parse(request.body).at("waypoints").decode<List<Waypoint>>() catch _ {
+      panic("the body isn't a batch")
+    }
+
+    expect 1 <= batch.size <= 4
+    if @waypoints.size + batch.size > @capacity {
+      return FakeResponse { status: 409, body: "full" }
+    }
+
+    @waypoints.append(batch)
+    FakeResponse { status: 202 }
+  }
+}
+
+with Peers = FakeMount {}
+
+fn send_command(file: Str) -> Text {
+  controller = "--mount {peer_address("mount")}/api --batch-size 4 --requests 2 --per 1s"
+  "send {file} --lat 40 --lon 0 {controller}"
+}
+
+test "the controller gets the waypoints that plan prints" {
+  with_tool(() => {
+    planned = run_command(plan_overhead)
+    progress = "Batch 1 of 3 accepted\nBatch 2 of 3 accepted\nBatch 3 of 3 accepted\n"
+    expect run_command(send_command("overhead.csv"))
+      == CommandResult { stdout: planned.stderr + progress }
+    expect Peers.waypoints == printed_waypoints(planned.stdout)
+  })
+}
+
+test "one run straight after another keeps to the limit" {
+  with_tool(() => {
+    for _ in 0..3 {
+      expect run_command(send_command("overhead.csv")).exit_code == 0
+    }
+
+    expect Peers.request_times.size == 9
+  })
+}
+
+test "nothing is sent for a target that can't be followed" {
+  with_tool(() => {
+    expect run_command(send_command("too-fast.csv")).exit_code == 1
+    expect Peers.request_times.is_empty()
+  })
+}
+
+test "a refused batch is named" with Peers = FakeMount { capacity: 5 } {
+  with_tool(() => {
+    outcome = run_command(send_command("overhead.csv"))
+    expect outcome.exit_code == 3 and Peers.request_times.size == 2
+    expect outcome.stderr
+      == "keyhole: batch 2 of 3 wasn't accepted: the controller answered 409 full\n"
+  })
+}
+
+test "a batch that's in doubt has an exit code of its own" {
+  with_tool(() => {
+    command = send_command("overhead.csv")
+    set_peer("mount", :status(500))
+    outcome = run_command(command)
+    expect outcome.exit_code == 4 and outcome.stderr.contains("batch 1 of 3 may have been accepted")
+  })
+}
+
+test "a controller's settings have to make sense" {
+  (arguments, reason) = each(
+    ("--mount mount --batch-size 4 --requests 2 --per 1s", "--mount"),
+    ("--mount http://mount --batch-size 0 --requests 2 --per 1s", "--batch-size"),
+    ("--mount http://mount --batch-size 4 --requests 0 --per 1s", "--requests"),
+    ("--mount http://mount --batch-size 4 --requests 2 --per 0s", "--per"),
+    ("--mount http://mount --batch-size 4 --requests 2", "--per"),
+  )
+  with_tool(() => {
+    outcome = run_command("send overhead.csv --lat 40 --lon 0 {arguments}")
+    expect outcome.exit_code == 2 and outcome.stdout == "" and outcome.stderr.contains(reason)
+  })
+}
+
+test "whatever fails, no waypoint is repeated or skipped, and the observer is told the truth" {
+  with_tool(() => {
+    planned = printed_waypoints(run_command(plan_overhead).stdout)
+    command = send_command("overhead.csv")
+    outcome = simulate(() => run_command(command))
+
+    got = Peers.waypoints
+    expect got == planned.first_items(got.size)
+    confirmed = min(4 * outcome.stdout.count("accepted"), planned.size)
+    match outcome.exit_code {
+      0 => expect got == planned
+      2 => expect got.is_empty()
+      3 => expect got.size == confirmed < planned.size
+      else => expect confirmed <= got.size <= confirmed + 4
+    }
   })
 }
