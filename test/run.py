@@ -1,0 +1,93 @@
+#!/usr/bin/env python3
+"""Runs the built program, $PROGRAM, against a real HTTP server and on a large track."""
+import json
+import math
+import os
+import subprocess
+import threading
+import time
+from datetime import datetime, timedelta, timezone
+from http.server import BaseHTTPRequestHandler, HTTPServer
+
+SITE = ["--lat", "38.92", "--lon", "-77.07"]
+
+
+def run(*arguments, exit_code=0):
+    done = subprocess.run(
+        [os.environ["PROGRAM"], *arguments], capture_output=True, text=True, timeout=300
+    )
+    assert done.returncode == exit_code, (arguments, done.returncode, done.stderr)
+    return done
+
+
+def write_track(rows):
+    with open("track.csv", "w") as file:
+        file.write("time,ra_deg,dec_deg\n")
+        file.writelines(f"{at.isoformat()},{ra:.6f},{dec:.6f}\n" for at, ra, dec in rows)
+
+
+def planned_waypoints():
+    rows = [line.split(",") for line in run("plan", "track.csv", *SITE).stdout.splitlines()[1:]]
+    return [
+        {
+            "time_ms": round(datetime.fromisoformat(at.replace("Z", "+00:00")).timestamp() * 1000),
+            "azimuth_deg": float(azimuth),
+            "altitude_deg": float(altitude),
+        }
+        for at, azimuth, altitude in rows
+    ]
+
+
+def test_command_line():
+    assert "usage" in run("--help").stdout
+    assert "no such file or folder" in run("plan", "missing.csv", *SITE, exit_code=2).stderr
+
+
+def test_streaming():
+    arrivals, accepted = [], []
+
+    class Controller(BaseHTTPRequestHandler):
+        def do_POST(self):
+            arrivals.append(time.monotonic())
+            body = json.loads(self.rfile.read(int(self.headers["content-length"])))
+            if len(arrivals) == 2:
+                self.send_response(429)
+                self.send_header("Retry-After", "1")
+            else:
+                accepted.append(body["waypoints"])
+                self.send_response(202)
+            self.end_headers()
+
+        def log_message(self, *_):
+            pass
+
+    server = HTTPServer(("127.0.0.1", int(os.environ["PORT"])), Controller)
+    threading.Thread(target=server.serve_forever, daemon=True).start()
+
+    start = datetime(2027, 7, 15, 3, tzinfo=timezone.utc)
+    write_track([(start, 279.47, 38.81), (start + timedelta(hours=3), 279.47, 38.81)])
+    limits = ["--batch-size", "3", "--requests", "5", "--per", "1s"]
+    run("send", "track.csv", *SITE, "--mount", os.environ["URL"], *limits)
+    server.shutdown()
+
+    assert sum(accepted, []) == planned_waypoints()
+    assert len(accepted) > 2 and all(len(batch) <= 3 for batch in accepted)
+    assert all(later - earlier >= 0.2 for earlier, later in zip(arrivals, arrivals[1:]))
+    assert arrivals[2] - arrivals[1] >= 1
+
+
+def test_large_track():
+    """A day of a satellite-like track, at ten points a second."""
+    start, count = datetime(2027, 7, 15, tzinfo=timezone.utc), 864_001
+    write_track(
+        (start + timedelta(milliseconds=100 * i), i / 150 % 360, 51 * math.sin(i / 8000))
+        for i in range(count)
+    )
+    times = [waypoint["time_ms"] for waypoint in planned_waypoints()]
+    assert times[0] == start.timestamp() * 1000 and times[-1] == times[0] + 86_400_000
+    assert times == sorted(set(times)) and len(times) < 2000
+
+
+test_command_line()
+test_streaming()
+test_large_track()
