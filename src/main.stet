@@ -1,6 +1,7 @@
 // keyhole plan TRACK --lat DEGREES --lon DEGREES
 // keyhole send TRACK --lat DEGREES --lon DEGREES --mount URL --batch-size N --requests N --per TIME
 import cli
+import client
 import io
 import settings
 import system
@@ -84,7 +85,11 @@ fn send_plan(chosen: Plan, controller: Controller, address: web.Site) {
   Console.print(report.summary(chosen))
   limit = mount.Limit { requests: controller.requests, per: controller.per }
   parts = batches.split(chosen.waypoints, controller.batch_size)
-  mount.stream(address, limit, parts) catch stopped { fail failure_of(stopped, parts.size) }
+
+  // The stream reports its own failures, so the client needn't log them too.
+  with Http = client.new_pool(quiet: true) {
+    mount.stream(address, limit, parts) catch stopped { fail failure_of(stopped, parts.size) }
+  }
 }
 
 fn controller_address(controller: Controller) -> web.Site {

@@ -183,6 +183,16 @@ test "a batch that's in doubt has an exit code of its own" {
   })
 }
 
+test "a controller that can't be reached is reported once for each try" {
+  with_tool(() => {
+    command = send_command("overhead.csv")
+    set_peer("mount", :down)
+    outcome = run_command(command)
+    expect outcome.exit_code == 3 and outcome.stderr.lines().size == 5
+    expect outcome.stderr.contains("batch 1 of 3 wasn't accepted")
+  })
+}
+
 test "a controller's settings have to make sense" {
   (arguments, reason) = each(
     ("--mount mount --batch-size 4 --requests 2 --per 1s", "--mount"),
