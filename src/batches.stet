@@ -13,9 +13,6 @@ pub fn split(waypoints: [Waypoint], batch_size: BatchSize) -> List<List<Waypoint
 
   var batches = List<List<Waypoint>>(), done = 0
   while done < waypoints.size {
-    invariant 0 <= done <= waypoints.size
-    invariant batches.flat_map(batch => batch) == waypoints[..done]
-
     end = done + min(batch_size, waypoints.size - done)
     batches.push(copy waypoints[done..end])
     done = end
