@@ -12,3 +12,15 @@
 4. The controller gets every waypoint once, in order, in batches no longer than its batch size.
 5. The controller is never called faster than its limit allows, nor during a wait that it asked for.
 6. I'm never told that a track was sent unless the controller accepted all of it.
+
+## Other rules that a user would notice
+- Gaps are sized for 0.09°. The rest is room for using mean sidereal time and taking UTC for UT1, which can add 0.009° that the reported error leaves out.
+- Precession, parallax and refraction aren't applied.
+- Angles have six decimal places. The first azimuth is from 0 to 360, and each later one is within 180° of the one before.
+- Waypoints below the horizon are sent, with a warning. The mount's slew rate and cable wrap aren't known, so the controller has to enforce those.
+- A track is sent whatever its dates, even if they're past, and as soon as the limit allows.
+- Two consecutive rows that are over 179.999° apart are refused, since the way between them is unclear.
+- Requests are evenly spaced, with no bursts. Each comes at least `--per` divided by `--requests` after the last answer, or after the start, so one run straight after another keeps to the limit too. Runs at the same time don't know of each other.
+- The controller's waits are honored however long or many they are, even with a 2xx. A 429 that names none waits for one `--per`.
+- A failure to connect is tried again after 1, 2, 4 and 8 seconds. A request times out after 10 seconds, and redirects aren't followed.
+- A new run starts again from the first batch.
