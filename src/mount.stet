@@ -25,6 +25,9 @@ Body is Json
 // With `status_only` the client never repeats a request by itself, which would bypass the limit.
 // `truncate_body` makes it wait for slow headers, which may hold a Retry-After.
 fn post(api: web.Client, batch: [Waypoint]) -> web.SendResult {
+  claim web.Http.send.calls.size <= 1
+  claim last web.Client.send returned answer and identical(answer, result)
+
   body = json.encode(Body { waypoints: copy batch })
   request = web.Request {
     method: "POST",
