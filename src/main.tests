@@ -6,6 +6,7 @@ import server/scenarios {
 }
 import ./interpolation { Degrees, Waypoint }
 import ./model
+import ./sky
 
 with scenarios
 
@@ -43,6 +44,21 @@ fn printed_waypoints(output: Str) -> List<Waypoint> {
   })
 }
 
+fn printed_error(summary: Str) -> F64 {
+  summary.lines()[1].trim_prefix("Worst expected error: ").trim_suffix(" degrees").to_float()
+    else panic("not a number")
+}
+
+// Saves a scene's track, and returns the arguments that name it and its site.
+fn scene_arguments(scene: model.Scene) -> Text {
+  rows = scene.points.map(point => {
+    "{Moment.from_ms(point.time_ms)},{point.right_ascension},{point.declination}\n"
+  })
+
+  write_file("scene.csv", "time,ra_deg,dec_deg\n{rows.join("")}")
+  "scene.csv --lat {scene.site.latitude} --lon {scene.site.longitude}"
+}
+
 // ## Planning
 
 test "the printed waypoints follow the target within the printed error" {
@@ -55,11 +71,36 @@ test "the printed waypoints follow the target within the printed error" {
 
     summary = outcome.stderr.lines()
     expect summary[0] == "Waypoints: {waypoints.size}"
-    expected = summary[1].trim_prefix("Worst expected error: ").trim_suffix(" degrees").to_float()
-      else panic("not a number")
+    expected = printed_error(outcome.stderr)
     for i in 1..waypoints.size {
       expect model.star(0.25).worst_error(waypoints[i - 1], waypoints[i], 500) <= expected < 0.1
     }
+  })
+}
+
+test "the printed waypoints follow any track from any site" (recipe: model.Recipe) {
+  scene = recipe.scene()
+  with_tool(() => {
+    outcome = run_command("plan {scene_arguments(scene)}")
+    expect outcome.exit_code == 0
+    scene.expect_followed(printed_waypoints(outcome.stdout), printed_error(outcome.stderr))
+  })
+}
+
+// These answers don't come from the model, so they'd show a sign that's wrong in both. At noon, a
+// star on the equator over Greenwich is due west of a site to the east, and due north of one to the
+// south.
+test "north and east are positive" {
+  (site, azimuth) = each(
+    ("--lat 0 --lon 30", "270.000000"),
+    ("--lat 0 --lon -30", "90.000000"),
+    ("--lat 30 --lon 0", "180.000000"),
+    ("--lat -30 --lon 0.0000001", "360.000000"),  // Exactly north could be 0 or 360.
+  )
+  with_tool(() => {
+    write_file("equator.csv", overhead.replace("40.25", "0").replace("T11", "T12"))
+    expect run_command("plan equator.csv {site}").stdout.lines()[1]
+      == "2000-01-01T12:00:00.000Z,{azimuth},60.000000"
   })
 }
 
@@ -133,10 +174,11 @@ FakeMount is Peers {
 
 with Peers = FakeMount {}
 
-fn send_command(file: Str) -> Text {
-  controller = "--mount {peer_address("mount")}/api --batch-size 4 --requests 2 --per 1s"
-  "send {file} --lat 40 --lon 0 {controller}"
+fn controller_arguments() -> Text {
+  "--mount {peer_address("mount")}/api --batch-size 4 --requests 2 --per 1s"
 }
+
+fn send_command(file: Str) -> Text { "send {file} --lat 40 --lon 0 {controller_arguments()}" }
 
 test "the controller gets the waypoints that plan prints" {
   with_tool(() => {
@@ -145,6 +187,22 @@ test "the controller gets the waypoints that plan prints" {
     expect run_command(send_command("overhead.csv"))
       == CommandResult { stdout: planned.stderr + progress }
     expect Peers.waypoints == printed_waypoints(planned.stdout)
+  })
+}
+
+test "the waypoints that are sent follow the target from each quarter of the Earth" {
+  site = sky.Site {
+    latitude: each(38.921_389, -33.856_784),
+    longitude: each(151.215_297, -77.065_556),
+  }
+
+  right_ascension = (model.meridian + site.longitude).floor_mod(360.0)
+  points = [-3_600_000, 3_600_000].map(ms => model.point(ms, right_ascension, site.latitude + 0.25))
+  scene = model.Scene { points, site }
+  with_tool(() => {
+    outcome = run_command("send {scene_arguments(scene)} {controller_arguments()}")
+    expect outcome.exit_code == 0
+    scene.expect_followed(Peers.waypoints, printed_error(outcome.stdout))
   })
 }
 

@@ -87,6 +87,29 @@ pub fn Scene.worst_error(self, from: Waypoint, to: Waypoint, steps: Int) -> F64 
   worst
 }
 
+// Checks waypoints, and the worst error that was reported with them, against the model.
+pub fn Scene.expect_followed(self, waypoints: [Waypoint], reported_error: F64) {
+  expect waypoints[0].time_ms == @points[0].time_ms
+  expect waypoints[waypoints.size - 1].time_ms == @points[@points.size - 1].time_ms
+  expect 0 <= waypoints[0].azimuth_deg <= 360
+
+  for waypoint in waypoints {
+    mount = sky.Angles { azimuth: F64(waypoint.azimuth_deg), altitude: F64(waypoint.altitude_deg) }
+    expect separation(mount, @target_at(waypoint.time_ms)) < 0.000_001
+    expect -90 <= waypoint.altitude_deg <= 90
+  }
+
+  var real = 0.0
+  for i in 1..waypoints.size {
+    expect waypoints[i - 1].time_ms < waypoints[i].time_ms
+    expect (waypoints[i].azimuth_deg - waypoints[i - 1].azimuth_deg).abs() <= 180
+    real = max(real, @worst_error(waypoints[i - 1], waypoints[i], 101))
+  }
+
+  expect real <= reported_error <= real + 0.002
+  expect real < 0.1
+}
+
 // At noon on 2000-01-01, this right ascension is on the meridian of Greenwich.
 pub const noon_ms = 946_728_000_000
 pub const meridian = 280.460_618_37

@@ -3,24 +3,7 @@ import ./model { meridian, noon_ms, point }
 // Plans a scene, and checks the plan against the model.
 fn checked_plan(scene: model.Scene) -> Plan {
   plan = choose(scene.pass())
-  waypoints = plan.waypoints
-  expect waypoints[0].time_ms == scene.points[0].time_ms
-  expect waypoints[waypoints.size - 1].time_ms == scene.points[scene.points.size - 1].time_ms
-  expect 0 <= waypoints[0].azimuth_deg <= 360
-
-  for waypoint in waypoints {
-    mount = sky.Angles { azimuth: F64(waypoint.azimuth_deg), altitude: F64(waypoint.altitude_deg) }
-    expect model.separation(mount, scene.target_at(waypoint.time_ms)) < 0.000_001
-  }
-
-  var real = 0.0
-  for i in 1..waypoints.size {
-    expect (waypoints[i].azimuth_deg - waypoints[i - 1].azimuth_deg).abs() <= 180
-    real = max(real, scene.worst_error(waypoints[i - 1], waypoints[i], 101))
-  }
-
-  expect real <= F64(plan.worst_error) <= real + 0.002
-  expect real < 0.1
+  scene.expect_followed(plan.waypoints, F64(plan.worst_error))
   plan
 }
 
