@@ -53,3 +53,75 @@ test "a whole day between two waypoints in the same place isn't taken for standi
   (bound, real) = bound_and_real(scene, noon_ms, noon_ms + day_ms)
   expect 59.99 < real <= bound < 60.01
 }
+
+// ## Errors that peak between samples
+
+fn pointing(after_noon_ms: Int, azimuth_deg: Degrees, altitude_deg: Degrees) -> Waypoint {
+  Waypoint { time_ms: noon_ms + after_noon_ms, azimuth_deg, altitude_deg }
+}
+
+// In each of these, just one thing turns, and the error is largest partway through the move. So the
+// bound only finds it by allowing for that turn.
+test "the bound allows for the target's own turn, the Earth's, and each of the mount's axes" {
+  pole = [point(0, 0.0, 90.0), point(1000, 0.0, 90.0)]
+  (points, from, to, peak) = each(
+    // The mount rests on the pole, and the target cuts across the far side of the sky.
+    (
+      [point(0, 0.0, -30.0), point(1000, 90.0, -30.0)],
+      pointing(0, 0, 40),
+      pointing(1000, 0, 40),
+      129.231,
+    ),
+    // The mount rests at the zenith, and a star goes under the pole.
+    (
+      [point(0, meridian, 60.0), point(80_000_000, meridian, 60.0)],
+      pointing(0, 0, 90),
+      pointing(80_000_000, 0, 90),
+      80.0,
+    ),
+    // The target rests on the pole, and the mount goes around by the south.
+    (pole, pointing(0, 0, 40), pointing(1000, 300, 40), 100.0),
+    // The target rests on the pole, and the mount climbs the far side of the sky.
+    (pole, pointing(0, 120, -90), pointing(1000, 120, 20), 138.439),
+  )
+  scene = model.scene(points)
+  real = scene.worst_error(from, to, 20_003)
+  expect (real - peak).abs() < 0.001
+  expect real <= F64(error_bound(scene.pass(), from, to)) <= real + 0.003
+}
+
+// The mount and the target rise side by side, straight up or at a slant, from almost opposite
+// points of the horizon. So their accelerations add up. With each length of move, the peak in the
+// middle falls either on a sample or between two.
+test "the whole allowance is there when it's needed" {
+  rise = F64(each(1..=12))
+  slant = each(0.0, 1.0)
+  scene = model.Scene {
+    points: [point(0, meridian - slant * rise, -rise), point(10, meridian + slant * rise, rise)],
+    site: sky.Site { latitude: 90.0, longitude: 0.0 },
+  }
+
+  move = [0, 10].map(ms => {
+    target = scene.target_at(noon_ms + ms)
+    azimuth = 190.0 - target.azimuth.floor_mod(360.0)
+    pointing(ms, rounded(azimuth, :half_even), rounded(target.altitude - 10.0 * slant, :half_even))
+  })
+
+  real = scene.worst_error(move[0], move[1], 2000)
+  expect 165.0 < real <= F64(error_bound(scene.pass(), move[0], move[1])) < real + 0.02
+}
+
+// A mount that follows the target hides the target's turn, since it's sampled for its own.
+test "the bound is never below the real error, even if the mount doesn't follow the target" (
+  recipe: model.Recipe,
+  azimuth: model.Turn,
+  altitude: model.Tilt,
+  swing: i8,
+) {
+  scene = recipe.scene()
+  pass = scene.pass()
+  degree: Degrees = 1
+  from = pointing(0, degree * azimuth, degree * altitude)
+  to = Waypoint { ..from, time_ms: pass.end_ms, azimuth_deg: degree * (azimuth + Int(swing)) }
+  expect scene.worst_error(from, to, 2003) <= F64(error_bound(pass, from, to))
+}

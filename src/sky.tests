@@ -50,3 +50,32 @@ test "the legs between two times leave out those that only touch them" {
   expect pass.legs_between(noon_ms + 10, noon_ms + 20).map(leg => leg.start_ms - noon_ms) == [10]
   expect pass.legs_between(noon_ms + 9, noon_ms + 21).size == 3
 }
+
+// The bound on the error between two samples rests on this (see `interpolation.error_bound`).
+fn expect_within_turn_rate(scene: model.Scene) {
+  pass = scene.pass()
+  for leg in pass.legs {
+    step_ms = F64(leg.end_ms - leg.start_ms) / 16.0
+    turn = leg.turn_per_ms() * step_ms
+    for step in 1..16 {
+      [before, at, after] = [-1, 0, 1].map(i => pass.direction_on(leg, F64(step + i) * step_ms))
+        else panic("there are three")
+      expect (after - at).length() <= turn + 1e-12
+      expect ((after - at) - (at - before)).length() <= turn * turn + 1e-12
+    }
+  }
+}
+
+test "no target moves or accelerates faster than its leg's rate allows" (recipe: model.Recipe) {
+  expect_within_turn_rate(recipe.scene())
+}
+
+// Going west along the equator, the target's own turn and the Earth's add up in full.
+test "a leg's rate has both the target's own turn and the Earth's" {
+  own_degrees = each(0.0, 15.0, 170.0)
+  scene = model.scene([point(0, 180.0, 0.0), point(3_600_000, 180.0 - own_degrees, 0.0)])
+  expect_within_turn_rate(scene)
+
+  degrees_an_hour = scene.pass().legs[0].turn_per_ms().to_degrees() * 3_600_000.0
+  expect (degrees_an_hour - (own_degrees + 15.041_069)).abs() < 0.000_001
+}
