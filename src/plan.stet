@@ -29,6 +29,7 @@ fn is_within_aim(pass: Pass, from: Waypoint, gap_ms: Int) -> Bool {
 fn next_gap_ms(pass: Pass, from: Waypoint) -> Int {
   require from.time_ms < pass.end_ms
   claim 1 <= result <= pass.end_ms - from.time_ms
+  claim result == 1 or is_within_aim(pass, from, result)
 
   left_ms = pass.end_ms - from.time_ms
   var good = 1, too_long = 1
@@ -50,6 +51,18 @@ fn next_gap_ms(pass: Pass, from: Waypoint) -> Int {
   good
 }
 
+spec fn is_sound_move(pass: Pass, from: Waypoint, to: Waypoint, worst_error: Degrees) -> Bool {
+  pass.start_ms <= from.time_ms < to.time_ms <= pass.end_ms
+    and to == waypoint_at(pass, to.time_ms, from.azimuth_deg)
+    and error_bound(pass, from, to) <= worst_error
+    and (to.time_ms - from.time_ms == 1 or error_bound(pass, from, to) <= 0.09)
+}
+
+spec fn misses_in_one_ms(pass: Pass, from: Waypoint) -> Bool {
+  pass.start_ms <= from.time_ms < pass.end_ms
+    and error_bound(pass, from, waypoint_at(pass, from.time_ms + 1, from.azimuth_deg)) >= 0.1
+}
+
 pub fn choose(pass: Pass) -> Plan {
   // The times rise strictly, from the track's start to its end.
   claim if succeeds {
@@ -68,6 +81,15 @@ pub fn choose(pass: Pass) -> Plan {
     every waypoint in result.waypoints { pass.start_ms <= waypoint.time_ms <= pass.end_ms }
   }
 
+  // Each waypoint is the path's own at its time, and its azimuth carries on from the one before.
+  claim if succeeds {
+    result.waypoints[0] == waypoint_at(pass, pass.start_ms, 180)
+      and every i in 1..result.waypoints.size {
+        result.waypoints[i]
+          == waypoint_at(pass, result.waypoints[i].time_ms, result.waypoints[i - 1].azimuth_deg)
+      }
+  }
+
   // No move's bound is over the error that's reported, and that's under a tenth of a degree.
   claim if succeeds {
     every i in 1..result.waypoints.size {
@@ -77,15 +99,45 @@ pub fn choose(pass: Pass) -> Plan {
 
   claim if succeeds { result.worst_error < 0.1 }
 
+  // Every move that could be split leaves a hundredth of a degree for the Earth's true turn.
+  claim if succeeds {
+    every i in 1..result.waypoints.size {
+      result.waypoints[i].time_ms - result.waypoints[i - 1].time_ms == 1
+        or error_bound(pass, result.waypoints[i - 1], result.waypoints[i]) <= 0.09
+    }
+  }
+
+  // A track is refused only if the millisecond that's named has a bound of a tenth of a degree.
+  claim if fails TooFast(refusal) {
+    any near: Degrees {
+      misses_in_one_ms(pass, waypoint_at(pass, refusal.time_ms, near))
+    }
+  }
+
   var from = waypoint_at(pass, pass.start_ms, near_azimuth: 180)
   var waypoints: List<Waypoint> = [from], worst_error: Degrees = 0
+  spec var near: Degrees = 180
   while from.time_ms < pass.end_ms {
+    invariant waypoints.size >= 1 and from == waypoints[waypoints.size - 1]
+    invariant pass.start_ms <= from.time_ms <= pass.end_ms
+    invariant from == waypoint_at(pass, from.time_ms, near)
+    invariant waypoints[0] == waypoint_at(pass, pass.start_ms, 180)
+    invariant every i in 1..waypoints.size {
+      is_sound_move(pass, waypoints[i - 1], waypoints[i], worst_error)
+    }
+
     to = waypoint_at(pass, from.time_ms + next_gap_ms(pass, from), from.azimuth_deg)
     error = error_bound(pass, from, to)
+    prove error <= 0.09 or to.time_ms == from.time_ms + 1
+    prove if error >= 0.1 {
+      misses_in_one_ms(pass, waypoint_at(pass, from.time_ms, near))
+    }
+
     if error >= tolerance { fail TooFast { time_ms: from.time_ms } }
 
     worst_error = max(worst_error, error)
     waypoints.push(to)
+    spec near = from.azimuth_deg
     from = to
   }
 

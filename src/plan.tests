@@ -17,6 +17,19 @@ test "a star or a satellite is followed however close it comes to the zenith" {
   expect checked_plan(model.satellite(miss)).waypoints.size < 40
 }
 
+// Sidereal time and UT1 can put the Earth's true turn 0.009 degrees either side of the program's.
+test "the mount stays within a tenth of a degree, whatever the Earth's true turn" {
+  miss = each(0.0, 0.05, -0.5, 3.0)
+  scene = each(model.star(miss), model.satellite(miss))
+  plan = checked_plan(scene)
+  expect 0.089 < plan.worst_error <= 0.09
+
+  turned = model.Scene { ..scene, site: sky.Site { ..scene.site, longitude: each(-0.009, 0.009) } }
+  for i in 1..plan.waypoints.size {
+    expect turned.worst_error(plan.waypoints[i - 1], plan.waypoints[i], 101) < 0.1
+  }
+}
+
 test "gaps are shorter where the azimuth swings than where it's slow" {
   waypoints = checked_plan(each(model.star(0.3), model.satellite(0.3))).waypoints
   var moves = List<(F64, Int)>()
