@@ -83,10 +83,24 @@ pub type Pass {
 }
   claim @start_ms < @end_ms
 
+  // The legs follow one another from the start to the end, with no gap or overlap.
+  claim @legs.size >= 1
+    and @legs[0].start_ms == @start_ms
+    and @legs[@legs.size - 1].end_ms == @end_ms
+  claim every leg in @legs { leg.start_ms < leg.end_ms }
+  claim every i in 1..@legs.size { @legs[i - 1].end_ms == @legs[i].start_ms }
+
 pub fn Pass.new(target: Track, site: Site) -> Pass {
   claim if succeeds {
     result.start_ms == target.points[0].time_ms
       and result.end_ms == target.points[target.points.size - 1].time_ms
+  }
+
+  // No point is passed over: each is joined to the next by a leg.
+  claim if succeeds {
+    result.legs.size == target.points.size - 1 and every i, leg in result.legs {
+      identical(leg, Leg.new(target.points[i], target.points[i + 1]))
+    }
   }
 
   var legs = List<Leg>()
@@ -106,13 +120,24 @@ pub fn Pass.new(target: Track, site: Site) -> Pass {
 // Where two legs meet, this is the earlier one.
 fn Pass.leg_index(self, time_ms: UnixMs) -> Int {
   require @start_ms <= time_ms <= @end_ms
+  claim 0 <= result < @legs.size and time_ms <= @legs[result].end_ms
+  claim @legs[result].start_ms < time_ms or result == 0
 
   @legs.partition_point(leg => leg.end_ms < time_ms)
 }
 
 // The legs that together cover the time from `from_ms` to `to_ms`.
 pub fn Pass.legs_between(self, from_ms: UnixMs, to_ms: UnixMs) -> [Leg] {
-  require from_ms < to_ms
+  require @start_ms <= from_ms < to_ms <= @end_ms
+
+  // No instant is left out, so none escapes the bound on the error.
+  claim result.size >= 1
+    and result[0].start_ms <= from_ms
+    and to_ms <= result[result.size - 1].end_ms
+  claim every i in 1..result.size { result[i - 1].end_ms == result[i].start_ms }
+
+  // Each has some of that time, so none is sampled outside its own stretch.
+  claim every leg in result { max(leg.start_ms, from_ms) < min(leg.end_ms, to_ms) }
 
   @legs[@leg_index(from_ms + 1)..@leg_index(to_ms) + 1]
 }

@@ -27,6 +27,12 @@ pub Invalid is Shown {
 }
 
 pub fn Track.new(take points: List<Point>) -> Track {
+  // Any two or more points in order are a track, and all of them are kept.
+  claim succeeds
+    == (old points.size >= 2
+      and every i in 1..(old points).size { (old points)[i - 1].time_ms < (old points)[i].time_ms })
+  claim if succeeds { identical(result.points, old points) }
+
   if points.size < 2 { fail Invalid.too_short }
   for i in 1..points.size {
     if points[i].time_ms <= points[i - 1].time_ms { fail Invalid.out_of_order(points[i].time_ms) }
