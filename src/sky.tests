@@ -45,6 +45,32 @@ test "opposite points are refused" {
   }
 }
 
+// Two points that are this far apart, along the equator or over the pole.
+fn far_apart(degrees: F64) -> model.Scene {
+  each(
+    model.scene([point(0, 10.0, 0.0), point(600_000, 10.0 + degrees, 0.0)]),
+    model.scene([point(0, 10.0, -20.0), point(600_000, 190.0, 200.0 - degrees)]),
+  )
+}
+
+test "points up to 179.999 degrees apart are joined the short way" {
+  scene = far_apart(each(160.1, 179.0, 179.998_99))
+  time_ms = noon_ms + each(1, 300_000, 600_000)
+  expect model.separation(angles_of(scene.pass().direction_at(time_ms)), scene.target_at(time_ms))
+    < 1e-7
+}
+
+test "points over 179.999 degrees apart are refused" {
+  expect far_apart(each(179.999_01, 179.999_999_9)).pass() fails OppositePoints { .. }
+}
+
+test "points that are a hair apart aren't taken for the same" {
+  apart = each(1e-6, 1e-4, 0.01)
+  scene = model.scene([point(0, 10.0, 20.0), point(1, 10.0, 20.0 + apart)])
+  end = angles_of(scene.pass().direction_at(noon_ms + 1))
+  expect model.separation(end, scene.target_at(noon_ms + 1)) < 1e-9
+}
+
 test "the legs between two times leave out those that only touch them" {
   pass = model.scene([0, 10, 20, 30].map(ms => point(ms, meridian, 0.0))).pass()
   expect pass.legs_between(noon_ms + 10, noon_ms + 20).map(leg => leg.start_ms - noon_ms) == [10]

@@ -29,6 +29,23 @@ test "a time between two milliseconds is refused" {
   expect parse_rows("2027-01-07T00:00:00.{fraction}Z,1,2") fails Invalid.finer_than_ms(2)
 }
 
+test "a leap second is read as the second after it" {
+  leap = "2016-12-31T23:59:60Z,1,2"
+  expect parse_rows("2016-12-31T23:59:59Z,1,2\n{leap}").end_ms() == 1_483_228_800_000
+  expect parse_rows("{leap}\n2017-01-01T00:00:00Z,1,2") fails Invalid.out_of_order(
+    1_483_228_800_000
+  )
+}
+
+test "a time with no offset is refused, since its zone is unknown" {
+  expect parse_rows("2027-01-07T00:00:00,1,2") fails csv.RecordError { column: "time", line: 2, .. }
+}
+
+test "a damaged row is refused, and isn't taken for the end of the track" {
+  last = each("2027-01-07T00:00:02Z,1", "2027-01-07T00:00:02Z,1,2,3", `2027-01-07T00:00:02Z,1,"2`)
+  expect parse_rows("2027-01-07T00:00:00Z,1,2\n2027-01-07T00:00:01Z,1,2\n{last}") fails _
+}
+
 test "an angle that's out of range or isn't a number is refused" {
   bad = each("nan", "inf", "", "12h")
   expect parse_rows("2027-01-07T00:00:00Z,{each(bad, "-0.1", "360.1")},0") fails csv.RecordError {
