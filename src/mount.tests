@@ -6,7 +6,7 @@ import test_peers { Step, response_steps, with_peers }
 with fake_net, Http = client.new_pool(quiet: true)
 
 data Arrival { at_ms: Int, message: Text }
-data Session { arrivals: List<Arrival>, stopped: Stopped? }
+data Session { arrivals: List<Arrival>, stopped: Stopped?, length_ms: Int }
 
 const two_a_second = Limit { requests: 2, per: 1s }
 
@@ -43,9 +43,10 @@ fn play(
       script.get(arrivals.size - 1) else response_steps(0, 200, "")
     },
     () => {
+      start = Clock.monotonic()
       var stopped: Stopped? = none
       stream(site, limit, numbered_batches(count)) catch e { stopped = e }
-      Session { arrivals: [], stopped }
+      Session { arrivals: [], stopped, length_ms: (Clock.monotonic() - start).ms() }
     },
   )
   expect run.unfinished_steps.is_empty()
@@ -101,6 +102,41 @@ test "a batch that may have been taken is never sent again" {
   expect session.stopped is some(Stopped { accepted: 1, outcome: :unknown, .. })
 }
 
+test "a stream that stops late counts every batch before it" {
+  session = play(9, List.filled(6, response_steps(0, 200, "")) + [response_steps(0, 409, "")])
+  expect session.stopped is some(Stopped { accepted: 6, outcome: :not_taken, .. })
+}
+
+test "any 2xx accepts a batch" {
+  session = play(2, [response_steps(0, each(200, 201, 202, 204, 299), "")])
+  expect session.stopped is none and session.batch_numbers() == [0, 1]
+}
+
+test "a 2xx accepts a batch even if its body is too long or breaks off" {
+  answer = each(response_steps(0, 200, "x".repeat(100_000)), [
+    test_peers.send(0, "HTTP/1.1 200 OK\r\ncontent-length: 50\r\n\r\nab"),
+    Step { action: :close },
+  ])
+  session = play(2, [answer])
+  expect session.stopped is none and session.batch_numbers() == [0, 1]
+}
+
+test "a redirect isn't followed" {
+  status = each(301, 302, 303, 307, 308)
+  head = "HTTP/1.1 {status} X\r\nlocation: /waypoints/new\r\ncontent-length: 0\r\n\r\n"
+  session = play(2, [[test_peers.send(0, head), Step { action: :close }]])
+  expect session.arrivals.size == 1
+  expect session.stopped is some(Stopped { accepted: 0, outcome: :unknown, .. })
+}
+
+test "a request times out after 10 seconds, and no sooner" {
+  expect play(1, [response_steps(9900, 200, "")]).stopped is none
+
+  silent = play(1, [[]])
+  expect silent.stopped is some(Stopped { accepted: 0, outcome: :unknown, .. })
+  expect 9950 <= silent.length_ms - silent.arrivals[0].at_ms <= 10_050
+}
+
 // ## Waits
 
 fn asks_to_wait(status: Int, retry_after: Str) -> List<Step> {
@@ -139,22 +175,30 @@ test "a wait is heard even if its header comes well after the status" {
 test "a 429 with no usable wait holds back for a whole period" {
   answer = each(response_steps(0, 429, ""), asks_to_wait(429, "soon"))
   session = play(1, [answer], Limit { requests: 100, per: 60s })
-  expect session.batch_numbers() == [0, 0] and session.gap_ms(1) >= 60_000
+  expect session.batch_numbers() == [0, 0] and 60_000 <= session.gap_ms(1) <= 60_050
+}
+
+test "a wait of nothing doesn't lift the limit, even if the request was slow to arrive" {
+  server = test_peers.Server { port: 80, dials: [:delay(3000), :delay(0)] }
+  session = play(2, [asks_to_wait(each(200, 429, 503), "0")], server: server)
+  expect session.stopped is none and session.gap_ms(1) >= 500
+}
+
+test "a wait too long to count isn't taken for none" {
+  answer = web.reply(429, headers: [("retry-after", "9".repeat(30))])
+  expect requested_wait(answer, two_a_second) is some(wait) and wait >= 87_600h
+}
+
+test "only a 429, or a 503 with a usable wait, puts a batch off" {
+  session = play(1, [each(asks_to_wait(503, "soon"), asks_to_wait(507, "1"))])
+  expect session.batch_numbers() == [0]
+  expect session.stopped is some(Stopped { accepted: 0, outcome: :not_taken, .. })
 }
 
 test "a refusal is final even if it names a wait" {
   session = play(1, [asks_to_wait(400, "1")])
   expect session.batch_numbers() == [0]
   expect session.stopped is some(Stopped { accepted: 0, outcome: :not_taken, .. })
-}
-
-test "a controller that starts late is tried again, and one that never starts is given up" {
-  late = play(2, [], server: test_peers.Server { port: 80, opens_at_ms: 15_000 })
-  expect late.stopped is none and late.batch_numbers() == [0, 1]
-
-  absent = play(2, [], server: test_peers.Server { port: 80, opens_at_ms: 16_000 })
-  expect absent.arrivals.is_empty()
-  expect absent.stopped is some(Stopped { accepted: 0, outcome: :not_taken, .. })
 }
 
 data Reply { wait_seconds: WaitSeconds?, delay_ms: u8 }
@@ -194,4 +238,58 @@ test "whatever waits are asked for, each batch is accepted once and the limit is
   }
 
   expect accepted == [0, 1, 2, 3, 4, 5, 6, 7]
+}
+
+// ## Failures to connect
+
+test "a controller that starts late is tried again, and one that never starts is given up" {
+  late = play(2, [], server: test_peers.Server { port: 80, opens_at_ms: 15_000 })
+  expect late.stopped is none and late.batch_numbers() == [0, 1]
+
+  absent = play(2, [], server: test_peers.Server { port: 80, opens_at_ms: 16_000 })
+  expect absent.arrivals.is_empty()
+  expect absent.stopped is some(Stopped { accepted: 0, outcome: :not_taken, .. })
+}
+
+fn refusals(count: Int) -> List<fake_net.ConnectOutcome> {
+  List.filled(count, :refused(:not_listening))
+}
+
+test "a failure to connect is tried again after 1, 2, 4 and 8 seconds" {
+  (count, waited_ms) = each((1, 1000), (2, 3000), (3, 7000), (4, 15_000))
+  session =
+    play(1, [], server: test_peers.Server { port: 80, dials: refusals(count) + [:delay(0)] })
+  expect session.stopped is none and 0 <= session.arrivals[0].at_ms - (500 + waited_ms) <= 50
+}
+
+test "the count of failures to connect starts again once the controller has answered" {
+  answer = each(asks_to_wait(429, "1"), asks_to_wait(503, "1"), asks_to_wait(200, "1"))
+  before_answer = refusals(4) + [:delay(0)]
+
+  four =
+    play(2, [answer], server: test_peers.Server { port: 80, dials: before_answer + before_answer })
+  expect four.stopped is none and 16_000 <= four.gap_ms(1) <= 16_050
+
+  five = play(2, [answer], server: test_peers.Server {
+    port: 80,
+    dials: before_answer + refusals(1) + before_answer,
+  })
+
+  expect five.arrivals.size == 1 and five.stopped is some(Stopped { outcome: :not_taken, .. })
+}
+
+test "a failure that won't pass by itself isn't tried again" {
+  var http = web.FakeHttp {
+    replies: [each(:not_sent(:denied), :not_sent(:tls_mismatch)), web.reply(200)],
+  }
+
+  with Http = edit http {
+    expect stream(web.site("http://mount"), two_a_second, numbered_batches(1)) fails Stopped {
+      accepted: 0,
+      outcome: :not_taken,
+      ..,
+    }
+  }
+
+  expect http.sent.size == 1
 }
