@@ -21,6 +21,6 @@
 - A track is sent whatever its dates, even if they're past, and as soon as the limit allows.
 - Two consecutive rows that are over 179.999° apart are refused, since the way between them is unclear.
 - Requests are evenly spaced, with no bursts. Each comes at least `--per` divided by `--requests` after the last answer, or after the start, so one run straight after another keeps to the limit too. Runs at the same time don't know of each other.
-- The controller's waits are honored however long or many they are, even with a 2xx. A 429 that names none waits for one `--per`.
+- The controller's waits are honored however long or many they are, even with a 2xx. A 429 that names none waits for one `--per`. A wait until a date lasts until both this machine's clock and the controller's, by its `Date` header, have got there.
 - A failure to connect is tried again after 1, 2, 4 and 8 seconds. A request times out after 10 seconds, and redirects aren't followed.
 - A new run starts again from the first batch.

@@ -1,6 +1,7 @@
 // The mount controller's HTTP interface.
 import json { Json }
 import rate_limit
+import time
 import web
 import ./interpolation { Waypoint }
 
@@ -53,11 +54,19 @@ fn describe(sent: web.SendResult) -> Text {
   "the controller answered {response.status} {response.lossy_text()}".trim()
 }
 
+// A wait until a date isn't over until both clocks have got there. So it's counted from the
+// controller's own time, if that's behind ours.
+fn earlier_clock(response: web.Response, now: Moment) -> Moment {
+  date = response.header("date") else return now
+  min(now, time.parse_http(date, now) else now)
+}
+
 // The wait that the controller asked for, with a batch that it accepted or one that it put off. If
 // it only says that there were too many requests, a whole period clears its count.
 fn requested_wait(sent: web.SendResult, limit: Limit) -> Duration? {
   :response(response) = sent else return none
-  if response.retry_after(Clock.now(), limit: forever) is some(wait) { return wait }
+  now = earlier_clock(response, Clock.now())
+  if response.retry_after(now, limit: forever) is some(wait) { return wait }
   if response.status == 429 { limit.per } else { none }
 }
 

@@ -163,6 +163,22 @@ test "a wait may be given as a date" {
   expect session.batch_numbers() == [0, 0] and 590_000 <= session.gap_ms(1) <= 601_000
 }
 
+fn asks_to_wait_until(until: Str, its_date: Str) -> List<Step> {
+  asks_to_wait(429, "{until}\r\ndate: {its_date}")
+}
+
+test "a wait until a date lasts until the controller's clock gets there, if that's behind" {
+  hour = each("Mon, 01 Mar 2027 08", "Thu, 01 Jan 1970 00")
+  session = play(1, [asks_to_wait_until("{hour}:10:00 GMT", "{hour}:00:00 GMT")])
+  expect session.batch_numbers() == [0, 0] and 600_000 <= session.gap_ms(1) <= 600_050
+}
+
+test "a controller's clock that's ahead or unreadable doesn't shorten a wait" {
+  its_date = each("Mon, 01 Mar 2027 09:09:00 GMT", "today")
+  session = play(1, [asks_to_wait_until("Mon, 01 Mar 2027 09:10:00 GMT", its_date)])
+  expect session.batch_numbers() == [0, 0] and 590_000 <= session.gap_ms(1) <= 601_000
+}
+
 test "a wait is heard even if its header comes well after the status" {
   slow = [
     test_peers.send(0, "HTTP/1.1 429 X\r\n"),
