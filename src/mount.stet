@@ -14,6 +14,7 @@ pub data Limit { requests: RequestCount, per: Period }
 // Requests are evenly spaced, which suits a controller however it counts them. This rounds up.
 fn Limit.spacing(self) -> Period {
   claim result.micros() * @requests >= @per.micros()
+  claim (result.micros() - 1) * @requests < @per.micros()
 
   1us * @per.micros().ceil_div(@requests)
 }
@@ -28,6 +29,13 @@ Body is Json
 fn post(api: web.Client, batch: [Waypoint]) -> web.SendResult {
   claim web.Http.send.calls.size <= 1
   claim last web.Client.send returned answer and identical(answer, result)
+
+  // What's posted is the whole batch, and nothing else.
+  claim before web.Client.send(_, _, request) {
+    request.method == "POST"
+      and request.body is :json(sent)
+      and sent == json.encode(Body { waypoints: copy batch })
+  }
 
   body = json.encode(Body { waypoints: copy batch })
   request = web.Request {
@@ -73,12 +81,29 @@ fn requested_wait(sent: web.SendResult, limit: Limit) -> Duration? {
 // How long to wait after each failure to connect in a row, before giving up.
 const reconnect_waits = [1s, 2s, 4s, 8s]
 
+// After each request so far, the limiter was paused for the spacing and for any wait that was asked
+// for.
+spec fn is_held_back(limit: Limit) -> Bool {
+  after post(_, _) returned sent {
+    Turns.pause(limit.spacing()) called and any requested_wait(answer, _) returned wait {
+      identical(answer, sent) and if wait is some(duration) { Turns.pause(duration) called }
+    }
+  }
+}
+
 // Returns once the controller has accepted the batch.
 fn deliver(api: web.Client, limit: Limit, batch: [Waypoint]) {
   // Every request has a turn of its own.
   claim before post(_, _) {
     last rate_limit.wait_for_turn returned _
       and post.calls.size < rate_limit.wait_for_turn.calls.size
+  }
+
+  // The limiter is held back after every request, before this call ends or asks for another turn.
+  claim is_held_back(limit)
+  claim before rate_limit.wait_for_turn(_, _) { is_held_back(limit) }
+  claim before post(_, _) {
+    after post(_, _) returned _ { rate_limit.wait_for_turn returned _ }
   }
 
   // It sends only this batch, and again only if every earlier try is known not to have been taken.
@@ -88,6 +113,11 @@ fn deliver(api: web.Client, limit: Limit, batch: [Waypoint]) {
 
   claim if succeeds {
     last post(_, _) returned :response(answer) and 200 <= answer.status <= 299
+  }
+
+  // A batch is only reported as not taken if no try can have been.
+  claim if fails Undelivered(e) and e.outcome is :not_taken {
+    every post(_, _) returned sent { sent.shows_not_done() }
   }
 
   var failed_connections = 0
@@ -132,6 +162,18 @@ pub fn stream(site: web.Site, limit: Limit, batches: [List<Waypoint>]) {
   }
 
   claim if succeeds { deliver never failed and deliver.calls.size == batches.size }
+
+  // If it stops, it counts the batches that were accepted and passes on the fate of the next.
+  claim if fails Stopped(stopped) {
+    stopped.accepted == deliver.calls.size - 1
+      and deliver failed _
+      and every deliver(_, _, _) failed e { e.outcome == stopped.outcome }
+  }
+
+  // Even the first request is held back, and each is under the controller's own limit.
+  claim before deliver(_, its_limit, _) {
+    its_limit == limit and rate_limit.Limiter.pause(_, limit.spacing()) called
+  }
 
   api = web.Client { site, timeout: 10s }
   with Turns = rate_limit.Limiter.new(rate_limit.WindowLimit { n: 1, per: limit.spacing() }) {
