@@ -13,6 +13,12 @@ import ./report
 import ./sky
 import ./track
 
+// There's one way to the controller, so the claims along it cover every request.
+claim never uses network except [mount.post]
+claim never uses mount.post except [mount.deliver]
+claim never uses mount.deliver except [mount.stream]
+claim never uses mount.stream except [send_plan]
+
 // Follows a target past the zenith with an altitude-azimuth mount.
 data Options {
   latitude: sky.Latitude,    // the site's latitude, with north positive
@@ -48,6 +54,13 @@ table exit_code(failure: Failure) -> u8 {
 }
 
 fn read_plan(file: Path, site: sky.Site) -> Plan {
+  // The plan is the one that was chosen for the file's track and this site, with nothing changed.
+  claim if succeeds {
+    any io.read_text(path, _) returned text {
+      path == file and result == plan.choose(sky.Pass.new(track.parse(text), site))
+    }
+  }
+
   pass = sky.Pass.new(track.parse(io.read_text(file)), site) catch e {
     fail Failure.bad_input("can't use the track: {e}")
   }
@@ -56,6 +69,11 @@ fn read_plan(file: Path, site: sky.Site) -> Plan {
 }
 
 fn print_plan(chosen: Plan) {
+  // Each waypoint gets one row, in order.
+  claim io.printed()
+    == "{report.csv_header}\n".bytes
+      + chosen.waypoints.flat_map(waypoint => "{report.csv_row(waypoint)}\n".bytes)
+
   Console.print(report.csv_header)
   for waypoint in chosen.waypoints { Console.print(report.csv_row(waypoint)) }
   io.print_error(report.summary(chosen))
@@ -98,7 +116,32 @@ fn controller_address(controller: Controller) -> web.Site {
   web.site(url) catch e { fail Failure.bad_input("--mount: {e}") }
 }
 
+// The plan was read for the track and the site that the observer gave.
+spec fn is_plan_for(options: Options, chosen: Plan) -> Bool {
+  file = match options.command {
+    :plan(named) | :send(named, _) => named
+  }
+
+  any read_plan(path, site) returned planned {
+    planned == chosen
+      and path == file.path()
+      and site.latitude == options.latitude
+      and site.longitude == options.longitude
+  }
+}
+
 fn run(options: Options) {
+  claim before print_plan(chosen) { is_plan_for(options, chosen) }
+  claim before send_plan(chosen, controller, _) {
+    is_plan_for(options, chosen)
+      and options.command is :send(_, given)
+      and identical(controller, given)
+  }
+
+  claim if succeeds {
+    if options.command is :plan(_) { print_plan called } else { mount.stream returned _ }
+  }
+
   site = sky.Site { latitude: options.latitude, longitude: options.longitude }
   match options.command {
     :plan(file) => print_plan(read_plan(file.path(), site))
@@ -110,6 +153,20 @@ fn run(options: Options) {
 }
 
 fn main() -> u8 {
+  claim before run(options) {
+    any cli.read<Options>(_, _, _, _, _) returned given { identical(options, given) }
+  }
+
+  // Nothing is streamed twice.
+  claim mount.stream.calls.size <= 1
+
+  // What the exit code says about the controller is true. Without a run, 0 is for --help.
+  claim if result == 0 { run returned _ or cli.report returned 0 }
+  claim if result == 1 or result == 2 { mount.stream never called }
+  claim if result == 3 {
+    any mount.stream(_, _, _) failed stopped { stopped.outcome is :not_taken }
+  }
+
   options = cli.read<Options>("keyhole") catch e { return cli.report(e) }
   run(options) catch failure {
     message = match failure {
