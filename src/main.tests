@@ -104,6 +104,16 @@ test "north and east are positive" {
   })
 }
 
+const vega: [u8] = embed "../examples/vega.csv"
+
+test "the example in README.md prints what it says" {
+  with_tool(() => {
+    write_file("vega.csv", vega)
+    expect run_command("plan vega.csv --lat 38.92 --lon -77.07").stderr
+      == "Waypoints: 8\nWorst expected error: 0.089551 degrees\nFastest azimuth rate: 1.030 degrees a second\n"
+  })
+}
+
 test "a target that can't be followed is refused" {
   with_tool(() => {
     expect run_command("plan too-fast.csv --lat 40 --lon 0") == CommandResult {
@@ -254,6 +264,7 @@ test "a controller that can't be reached is reported once for each try" {
 test "a controller's settings have to make sense" {
   (arguments, reason) = each(
     ("--mount mount --batch-size 4 --requests 2 --per 1s", "--mount"),
+    ("--mount http://mount/../api --batch-size 4 --requests 2 --per 1s", "--mount"),
     ("--mount http://mount --batch-size 0 --requests 2 --per 1s", "--batch-size"),
     ("--mount http://mount --batch-size 4 --requests 0 --per 1s", "--requests"),
     ("--mount http://mount --batch-size 4 --requests 2 --per 0s", "--per"),

@@ -1,4 +1,6 @@
+import random
 import ./model { meridian, noon_ms, point }
+import ./track
 
 // Plans a scene, and checks the plan against the model.
 fn checked_plan(scene: model.Scene) -> Plan {
@@ -9,6 +11,21 @@ fn checked_plan(scene: model.Scene) -> Plan {
 
 test "any track is followed within a tenth of a degree" (recipe: model.Recipe) {
   _ = checked_plan(recipe.scene())
+}
+
+// Generated scenes have at most five points, and seconds between them. Here a move spans many legs,
+// some as short as a millisecond.
+test "a dense track that wanders around the zenith is followed" (seed: u16) {
+  var rng = random.new(Int(seed)), time_ms = 0, east = 0.0, north = 0.0
+  var points: List<track.Point> = [point(0, meridian, 40.0)]
+  for _ in 0..300 {
+    time_ms += 1 + rng.below(rng.choice([1, 3, 200]) else panic("there are three"))
+    east += (rng.float() - 0.5) * 0.1
+    north += (rng.float() - 0.5) * 0.1
+    points.push(point(time_ms, meridian + east, 40.0 + north))
+  }
+
+  _ = checked_plan(model.scene(points))
 }
 
 test "a star or a satellite is followed however close it comes to the zenith" {
