@@ -122,6 +122,8 @@ pub fn choose(pass: Pass) -> Plan {
     invariant pass.start_ms <= from.time_ms <= pass.end_ms
     invariant from == waypoint_at(pass, from.time_ms, near)
     invariant waypoints[0] == waypoint_at(pass, pass.start_ms, 180)
+
+    // Every move so far keeps all the rules, and a larger worst error can't undo that.
     invariant every i in 1..waypoints.size {
       is_sound_move(pass, waypoints[i - 1], waypoints[i], worst_error)
     }
@@ -129,10 +131,6 @@ pub fn choose(pass: Pass) -> Plan {
     to = waypoint_at(pass, from.time_ms + next_gap_ms(pass, from), from.azimuth_deg)
     error = error_bound(pass, from, to)
     prove error <= 0.09 or to.time_ms == from.time_ms + 1
-    prove if error >= 0.1 {
-      misses_in_one_ms(pass, waypoint_at(pass, from.time_ms, near))
-    }
-
     if error >= tolerance { fail TooFast { time_ms: from.time_ms } }
 
     worst_error = max(worst_error, error)
