@@ -49,8 +49,16 @@ Row is csv.Csv
 
 // Reads CSV that has the columns time, ra_deg and dec_deg.
 pub fn parse(text: Str) -> Track {
+  // It reads to the end, and every row gives a point. The other two reads are the header and the
+  // end.
+  claim if succeeds {
+    last csv.Reader.next returned false and result.points.size == csv.Reader.next.calls.size - 2
+  }
+
   var rows = csv.named_reader(text, ','), points = List<Point>()
   while rows.next() {
+    invariant points.size == csv.Reader.next.calls.size - 1
+
     row = rows.decode<Row>()
     time_ms = row.time.moment().ms()
     if time.Timestamp.of(Moment.from_ms(time_ms)) != row.time {
