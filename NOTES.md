@@ -4,6 +4,8 @@
 - **Is the tenth of a degree measured on the sky, or on each axis?** It's taken as the angle on the sky between where the mount points and where the target is. Close to the zenith the azimuth axis alone can be further off than that while the target stays in view. Through the zenith itself the azimuth jumps by 180°, so no waypoints could hold that axis to a tenth of a degree.
 - **What is the controller's interface?** SPEC.md names none, so README.md defines a small one. Nothing says that a controller can recognize a repeat, so a batch that it may have taken is never sent again, and the run stops there.
 - **What is a track?** It's taken as timed right ascensions and declinations, and "the true path" as the great circle from each to the next.
+- **Should a wait outlast the run that was asked for it?** Nothing is saved between runs, and a run ends as soon as its last batch is accepted or one is refused. So a new run may call during a wait that came with that last answer, and rule 5's waits only hold within a run.
+- **Should a move of one millisecond keep the room for the Earth's true turn?** It can't be split, so it's allowed a bound of anything under 0.1°, and the track isn't refused. On the real sky, such a move could be up to 0.009° over rule 1.
 
 ## Rules that must always hold
 1. Between waypoints, my telescope never points more than a tenth of a degree from the target.
@@ -14,13 +16,15 @@
 6. I'm never told that a track was sent unless the controller accepted all of it.
 
 ## Other rules that a user would notice
-- Gaps are sized for 0.09°. The rest is room for using mean sidereal time and taking UTC for UT1, which can add 0.009° that the reported error leaves out.
+- Gaps of over a millisecond are sized for 0.09°. The rest is room for using mean sidereal time and taking UTC for UT1, which can add 0.009° that the reported error leaves out.
 - Precession, parallax and refraction aren't applied.
 - Angles have six decimal places. The first azimuth is from 0 to 360, and each later one is within 180° of the one before.
 - Waypoints below the horizon are sent, with a warning. The mount's slew rate and cable wrap aren't known, so the controller has to enforce those.
 - A track is sent whatever its dates, even if they're past, and as soon as the limit allows.
+- A leap second is read as the second after it, so a track that has rows at the same point in both is refused.
 - Two consecutive rows that are over 179.999° apart are refused, since the way between them is unclear.
 - Requests are evenly spaced, with no bursts. Each comes at least `--per` divided by `--requests` after the last answer, or after the start, so one run straight after another keeps to the limit too. Runs at the same time don't know of each other.
 - The controller's waits are honored however long or many they are, even with a 2xx. A 429 that names none waits for one `--per`. A wait until a date lasts until both this machine's clock and the controller's, by its `Date` header, have got there.
-- A failure to connect is tried again after 1, 2, 4 and 8 seconds. A request times out after 10 seconds, and redirects aren't followed.
+- A `Retry-After` that can't be read, or whose headers break off, names no wait. A 503 that names none stops the run.
+- A failure to connect is tried again after 1, 2, 4 and 8 seconds, unless it can't pass by itself, as with a bad certificate. That count starts again once the controller has answered. A request times out after 10 seconds, and redirects aren't followed.
 - A new run starts again from the first batch.

@@ -35,16 +35,30 @@ It should move each axis at a steady rate from one waypoint to the next. Times c
 
 ## What's proved, and what isn't
 **Proved**
+- The plan is made from the file and the site that you name. Every row of the track is read, and each is joined to the next.
 - Waypoint times rise strictly and lie within the track's span. The first and last are the times of its endpoints.
-- The batches hold every waypoint once, in order, and none is longer than the batch size.
-- Batches are posted in order. One is posted again only if it's known not to have been taken, and `send` succeeds only if each got a 2xx.
-- Every post waits for a turn of its own from the rate limiter.
+- `plan` prints one row for each waypoint, in order.
+- The batches hold every waypoint once, in order, and none is longer than the batch size. A request's body is its whole batch, and the program makes no other requests.
+- Batches are posted in order. One is posted again only if it's known not to have been taken.
+- `send` exits with 0 only if each batch got a 2xx, with 1 or 2 only if nothing was sent, and with 3 only if the batch that it stopped at is known not to have been taken.
+- Every post waits for a turn of its own from the rate limiter. At the start and after each post, the limiter is paused for `--per` divided by `--requests`, and for any wait that was read from the answer.
+
+"Known not to have been taken" means that the request never left, or that the controller's status says so, as a 429 does. The proofs trust that status.
 
 **Checked on every run**
-- For each pair of waypoints, the program works out a bound on the error at every instant between them, and refuses the track unless that's under a tenth of a degree. It's proved that no pair escapes this check, and that the plan's worst error is at least each pair's bound.
+
+For each pair of waypoints, the program works out a bound on the error at every instant between them, and refuses the track unless that's under a tenth of a degree. These things are proved about that check:
+- No pair escapes it, and the plan's worst error is at least each pair's bound.
+- The bound is at most 0.09° for any pair that's over a millisecond apart.
+- A track is refused as too fast only if a move of one millisecond fails it.
+- The stretches of the track that are looked up for a pair cover all of the time between them.
 
 **Only tested**
-- That the bound really covers the error, and that each waypoint points at the target. The argument for the bound is in src/interpolation.stet. Both are compared with a separate model of the sky, on generated tracks and on passes through the zenith, and the angles with a textbook's example.
+- That the bound really covers the error, and that each waypoint points at the target. No proof goes into the trigonometry. The argument for the bound is in src/interpolation.stet, and each of its terms has a test that needs it. Both commands are compared with a separate model of the sky from sites in every hemisphere. The plan is also compared with it on generated tracks and on passes through the zenith, and the angles with a textbook's example.
 - That gaps are shorter near the keyhole, and that a track which can be followed isn't refused.
-- That requests really arrive no faster than the limit, and that waits are honored. Scripted controllers check this, and so does a real HTTP server.
-- Reading the track, the JSON that's sent, what's printed, and the exit codes.
+- That requests really arrive no faster than the limit, and that waits are read correctly and honored. Scripted controllers check this, and so does a real HTTP server.
+- The timeout, trying again after a failure to connect, and not following redirects.
+- The values that are read from each row, the address and the JSON's field names, the text of what's printed, and which error gets exit code 1, 2 or 4.
+
+**Neither**
+- No real controller has been tried. The 0.009° that NOTES.md allows for the Earth's true turn is an assumption.
