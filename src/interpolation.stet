@@ -44,6 +44,7 @@ const rounding_allowance: Degrees = 0.000_001
 // direction to the target's is at most its largest sample, plus that allowance.
 pub fn error_bound(pass: Pass, from: Waypoint, to: Waypoint) -> Degrees {
   require from.time_ms < to.time_ms
+  claim Pass.legs_between(_, from.time_ms, to.time_ms) called
 
   gap_ms = F64(to.time_ms - from.time_ms)
   azimuth_rate = F64(to.azimuth_deg - from.azimuth_deg) / gap_ms

@@ -189,7 +189,11 @@ test "a wait is heard even if its header comes well after the status" {
 }
 
 test "a 429 with no usable wait holds back for a whole period" {
-  answer = each(response_steps(0, 429, ""), asks_to_wait(429, "soon"))
+  broken_off: List<Step> = [
+    test_peers.send(0, "HTTP/1.1 429 X\r\nretry-after: 3"),
+    Step { action: :close },
+  ]
+  answer = each(response_steps(0, 429, ""), asks_to_wait(429, "soon"), broken_off)
   session = play(1, [answer], Limit { requests: 100, per: 60s })
   expect session.batch_numbers() == [0, 0] and 60_000 <= session.gap_ms(1) <= 60_050
 }
