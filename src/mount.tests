@@ -121,6 +121,43 @@ test "a 2xx accepts a batch even if its body is too long or breaks off" {
   expect session.stopped is none and session.batch_numbers() == [0, 1]
 }
 
+// Streams one batch, far larger than the network's buffers, to a controller that answers with these
+// steps as soon as the request starts to arrive.
+fn play_hasty(answer: [Step]) -> Stopped? {
+  site = web.site("http://mount:80")
+  batch = numbered_batches(20_000).flat_map(one => one)
+  var has_answered = false
+  run = with_peers(
+    1h,
+    [test_peers.Server { port: 80 }],
+    [],
+    (event, _received) => {
+      if event.kind is not :bytes or replace(edit has_answered, true) { return [] }
+      copy answer
+    },
+    () => {
+      var stopped: Stopped? = none
+      stream(site, two_a_second, [batch]) catch e { stopped = e }
+      stopped
+    },
+  )
+  run.result else panic("the stream never ended")
+}
+
+const hasty_ok = test_peers.send(0, "HTTP/1.1 200 OK\r\ncontent-length: 0\r\n\r\n")
+
+test "a 2xx doesn't accept a batch that the controller stopped reading" {
+  stop_reading = Step { action: :limit_reads(limit: 0, every: 1000) }
+  ending: List<Step> = each([], [Step { after_ms: 50, action: :close }])
+  expect play_hasty([stop_reading, hasty_ok] + ending)
+    is some(Stopped { accepted: 0, outcome: :unknown, .. })
+}
+
+test "a 2xx that comes early accepts a batch that the controller goes on to read" {
+  read_slowly = Step { action: :limit_reads(limit: 50_000, every: 100) }
+  expect play_hasty([read_slowly, hasty_ok]) is none
+}
+
 test "a redirect isn't followed" {
   status = each(301, 302, 303, 307, 308)
   head = "HTTP/1.1 {status} X\r\nlocation: /waypoints/new\r\ncontent-length: 0\r\n\r\n"
