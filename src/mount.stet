@@ -111,9 +111,11 @@ fn deliver(api: web.Client, limit: Limit, batch: [Waypoint]) {
     posted == batch and every post(_, _) returned earlier { earlier.shows_not_done() }
   }
 
-  claim if succeeds {
-    last post(_, _) returned :response(answer) and 200 <= answer.status <= 299
-  }
+  // A batch counts as accepted exactly when it gets a 2xx and wasn't cut off on its way.
+  claim succeeds
+    == (last post(_, _) returned :response(answer)
+      and 200 <= answer.status <= 299
+      and not answer.upload_incomplete)
 
   // A batch is only reported as not taken if no try can have been.
   claim if fails Undelivered(e) and e.outcome is :not_taken {
