@@ -23,7 +23,7 @@ Both report what to expect, `plan` on standard error:
 
     {"waypoints":[{"time_ms":1815620400000,"azimuth_deg":84.498311,"altitude_deg":75.392507}]}
 
-It should move each axis at a steady rate from one waypoint to the next. Times count from 1970 in UTC. Azimuth runs from north through east, and carries on past 360 or below 0 instead of jumping. Any 2xx accepts a batch. A 429, or a 503 with `Retry-After`, puts it off, and it's sent again after the wait.
+It should move each axis at a steady rate from one waypoint to the next. Times count from 1970 in UTC. Azimuth runs from north through east, and carries on past 360 or below 0 instead of jumping. Any 2xx accepts a batch, unless the controller is seen to stop reading before the batch's end. A 429, or a 503 with `Retry-After`, puts it off, and it's sent again after the wait.
 
 | Exit code | Meaning |
 |-|-|
@@ -40,10 +40,10 @@ It should move each axis at a steady rate from one waypoint to the next. Times c
 - `plan` prints one row for each waypoint, in order.
 - The batches hold every waypoint once, in order, and none is longer than the batch size. A request's body is its whole batch, and the program makes no other requests.
 - Batches are posted in order. One is posted again only if it's known not to have been taken.
-- `send` exits with 0 only if each batch got a 2xx, with 1 or 2 only if nothing was sent, and with 3 only if the batch that it stopped at is known not to have been taken.
+- `send` exits with 0 only if each batch got a 2xx and wasn't seen to be cut off, with 1 or 2 only if nothing was sent, and with 3 only if the batch that it stopped at is known not to have been taken.
 - Every post waits for a turn of its own from the rate limiter. At the start and after each post, the limiter is paused for `--per` divided by `--requests`, and for any wait that was read from the answer.
 
-"Known not to have been taken" means that the request never left, or that the controller's status says so, as a 429 does. The proofs trust that status.
+"Known not to have been taken" means that the request never left, or that the controller's status says so, as a 429 does. The proofs trust that status. They also trust a 2xx for a batch that reached the controller's machine, or that's 14 KB or less, since there's no telling whether the controller read it.
 
 **Checked on every run**
 

@@ -59,7 +59,8 @@ data Undelivered { outcome: Outcome, reason: Text }
 
 fn describe(sent: web.SendResult) -> Text {
   :response(response) = sent else return sent.describe()
-  "the controller answered {response.status} {response.lossy_text()}".trim()
+  answer = "the controller answered {response.status} {response.lossy_text()}".trim()
+  if response.upload_incomplete { "{answer}, and didn't read the whole batch" } else { answer }
 }
 
 // A wait until a date isn't over until both clocks have got there. So it's counted from the
@@ -135,7 +136,7 @@ fn deliver(api: web.Client, limit: Limit, batch: [Waypoint]) {
     wait = requested_wait(sent, limit)
     if wait is some(duration) { Turns.pause(duration) }
 
-    if sent is :response(response) and response.ok() { return }
+    if sent is :response(response) and response.ok() and not response.upload_incomplete { return }
     if not sent.shows_not_done() {
       fail Undelivered { outcome: :unknown, reason: describe(sent) }
     }

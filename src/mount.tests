@@ -148,8 +148,14 @@ const hasty_ok = test_peers.send(0, "HTTP/1.1 200 OK\r\ncontent-length: 0\r\n\r\
 
 test "a 2xx doesn't accept a batch that the controller stopped reading" {
   stop_reading = Step { action: :limit_reads(limit: 0, every: 1000) }
-  ending: List<Step> = each([], [Step { after_ms: 50, action: :close }])
-  expect play_hasty([stop_reading, hasty_ok] + ending)
+  expect play_hasty([stop_reading, hasty_ok]) == Stopped {
+    accepted: 0,
+    outcome: :unknown,
+    reason: "the controller answered 200, and didn't read the whole batch",
+  }
+
+  // Closing with bytes unread resets the connection, which loses the answer too.
+  expect play_hasty([stop_reading, hasty_ok, Step { after_ms: 50, action: :close }])
     is some(Stopped { accepted: 0, outcome: :unknown, .. })
 }
 
