@@ -222,6 +222,17 @@ test "a controller's clock that's ahead or unreadable doesn't shorten a wait" {
   expect session.batch_numbers() == [0, 0] and 590_000 <= session.gap_ms(1) <= 601_000
 }
 
+test "an answer that names two waits is held to the longer" {
+  session = play(1, [asks_to_wait(each(429, 503), each("1", "soon") + "\r\nretry-after: 30")])
+  expect session.batch_numbers() == [0, 0] and 30_000 <= session.gap_ms(1) <= 30_050
+}
+
+test "an answer that has two dates waits for the clock that's further behind" {
+  dates = "Mon, 01 Mar 2027 09:00:00 GMT\r\ndate: Mon, 01 Mar 2027 08:00:00 GMT"
+  session = play(1, [asks_to_wait_until("Mon, 01 Mar 2027 08:10:00 GMT", dates)])
+  expect session.batch_numbers() == [0, 0] and 600_000 <= session.gap_ms(1) <= 600_050
+}
+
 test "a wait is heard even if its header comes well after the status" {
   slow = [
     test_peers.send(0, "HTTP/1.1 429 X\r\n"),
