@@ -275,6 +275,41 @@ test "a refusal is final even if it names a wait" {
   expect session.stopped is some(Stopped { accepted: 0, outcome: :not_taken, .. })
 }
 
+// A header of an answer. Its date is that many seconds after 1970 began, long before our clock.
+type Header = wait_for(u8) | wait_until(u8) | date(u8) | unreadable_wait | unreadable_date
+type Headers = List<Header> where it.size <= 6
+
+fn http_date(seconds: u8) -> Text { time.format_http(Moment.from_seconds(Int(seconds))) }
+
+table Header.line(self) -> Text {
+  :wait_for(seconds)   => "Retry-After: {seconds}"
+  :wait_until(seconds) => "retry-after: {http_date(seconds)}"
+  :date(seconds)       => "Date: {http_date(seconds)}"
+  :unreadable_wait     => "retry-after: soon"
+  :unreadable_date     => "date: today"
+}
+
+test "the next request comes as soon as every wait in an answer is over, by every clock in it" (
+  headers: Headers,
+) {
+  lines = headers.map(header => "{header.line()}\r\n").join("")
+  head = "HTTP/1.1 {each(200, 429)} X\r\n{lines}content-length: 0\r\n\r\n"
+  session =
+    play(2, [[test_peers.send(0, head), Step { action: :close }]], Limit { requests: 1, per: 1s })
+
+  var longest = 1
+  for header in headers {
+    if header is :wait_for(seconds) { longest = max(longest, Int(seconds)) }
+    for other in headers {
+      if header is :wait_until(end) and other is :date(start) {
+        longest = max(longest, Int(end) - Int(start))
+      }
+    }
+  }
+
+  expect session.stopped is none and 0 <= session.gap_ms(1) - longest * 1000 <= 150
+}
+
 data Reply { wait_seconds: WaitSeconds?, delay_ms: u8 }
 type WaitSeconds = Int where 0 <= it <= 3
 type Replies = List<Reply> where it.size <= 24
