@@ -63,19 +63,22 @@ fn describe(sent: web.SendResult) -> Text {
   if response.upload_incomplete { "{answer}, and didn't read the whole batch" } else { answer }
 }
 
-// A wait until a date isn't over until both clocks have got there. So it's counted from the
+// A wait until a date isn't over until every clock has got there. So it's counted from the
 // controller's own time, if that's behind ours.
-fn earlier_clock(response: web.Response, now: Moment) -> Moment {
-  date = response.header("date") else return now
-  min(now, time.parse_http(date, now) else now)
+fn earliest_clock(response: web.Response, now: Moment) -> Moment {
+  dates = response.headers.all("date").filter_map(date => time.parse_http(date, now))
+  min(now, dates.min() else now)
 }
 
-// The wait that the controller asked for, with a batch that it accepted or one that it put off. If
-// it only says that there were too many requests, a whole period clears its count.
+// The longest wait that the controller asked for, with a batch that it accepted or one that it put
+// off. If it only says that there were too many requests, a whole period clears its count.
 fn requested_wait(sent: web.SendResult, limit: Limit) -> Duration? {
   :response(response) = sent else return none
-  now = earlier_clock(response, Clock.now())
-  if response.retry_after(now, limit: forever) is some(wait) { return wait }
+  now = earliest_clock(response, Clock.now())
+  waits = response.headers.all("retry-after")
+    .filter_map(value => { time.parse_retry_after(value, now, limit: forever) })
+
+  if waits.max() is some(wait) { return wait }
   if response.status == 429 { limit.per } else { none }
 }
 
