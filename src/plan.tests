@@ -47,6 +47,13 @@ test "the mount stays within a tenth of a degree, whatever the Earth's true turn
   }
 }
 
+test "a millisecond across the zenith is refused, or else leaves room for the Earth's true turn" {
+  scene = model.scene([point(0, meridian, 39.902), point(1, meridian, 40.098)])
+  plan = choose(scene.pass()) catch TooFast(_) { return }
+  turned = model.Scene { ..scene, site: sky.Site { ..scene.site, longitude: each(-0.009, 0.009) } }
+  expect turned.worst_error(plan.waypoints[0], plan.waypoints[1], 101) < 0.1
+}
+
 test "gaps are shorter where the azimuth swings than where it's slow" {
   waypoints = checked_plan(each(model.star(0.3), model.satellite(0.3))).waypoints
   var moves = List<(F64, Int)>()
