@@ -90,14 +90,15 @@ pub fn choose(pass: Pass) -> Plan {
       }
   }
 
-  // No move's bound is over the error that's reported, and that's under a tenth of a degree.
+  // No move's bound is over the error that's reported, and that's under a tenth of a degree
+  // even with the most that the Earth's true turn can add.
   claim if succeeds {
     every i in 1..result.waypoints.size {
       error_bound(pass, result.waypoints[i - 1], result.waypoints[i]) <= result.worst_error
     }
   }
 
-  claim if succeeds { result.worst_error < 0.1 }
+  claim if succeeds { result.worst_error + 0.009 < 0.1 }
 
   // Every move that could be split leaves a hundredth of a degree for the Earth's true turn.
   claim if succeeds {
