@@ -5,7 +5,6 @@
 - **What is the controller's interface?** SPEC.md names none, so README.md defines a small one. Nothing says that a controller can recognize a repeat, so a batch that it may have taken is never sent again, and the run stops there.
 - **What is a track?** It's taken as timed right ascensions and declinations, and "the true path" as the great circle from each to the next.
 - **Should a wait outlast the run that was asked for it?** Nothing is saved between runs, and a run ends as soon as its last batch is accepted or one is refused. So a new run may call during a wait that came with that last answer, and rule 5's waits only hold within a run.
-- **Should a move of one millisecond keep the room for the Earth's true turn?** It can't be split, so it's allowed a bound of anything under 0.1°, and the track isn't refused. On the real sky, such a move could be up to 0.009° over rule 1.
 
 ## Rules that must always hold
 1. Between waypoints, my telescope never points more than a tenth of a degree from the target.
@@ -16,7 +15,7 @@
 6. I'm never told that a track was sent unless the controller accepted all of it.
 
 ## Other rules that a user would notice
-- Gaps of over a millisecond are sized for 0.09°. The rest is room for using mean sidereal time and taking UTC for UT1, which can add 0.009° that the reported error leaves out.
+- Every move is held to 0.09°, and a track is refused if even a move of one millisecond is over that. The rest is room for using mean sidereal time and taking UTC for UT1, which can add 0.009° that the reported error leaves out.
 - Precession, parallax and refraction aren't applied.
 - Angles have six decimal places. The first azimuth is from 0 to 360, and each later one is within 180° of the one before.
 - Waypoints below the horizon are sent, with a warning. The mount's slew rate and cable wrap aren't known, so the controller has to enforce those.

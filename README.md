@@ -47,9 +47,9 @@ It should move each axis at a steady rate from one waypoint to the next. Times c
 
 **Checked on every run**
 
-For each pair of waypoints, the program works out a bound on the error at every instant between them, and refuses the track unless that's under a tenth of a degree. These things are proved about that check:
+For each pair of waypoints, the program works out a bound on the error at every instant between them, and refuses the track if that's over 0.09°. These things are proved about that check:
 - No pair escapes it, and the plan's worst error is at least each pair's bound.
-- The bound is at most 0.09° for any pair that's over a millisecond apart.
+- The plan's worst error is at most 0.09°, which leaves room under a tenth of a degree for the Earth's true turn.
 - A track is refused as too fast only if a move of one millisecond fails it.
 - The stretches of the track that are looked up for a pair cover all of the time between them.
 

@@ -3,10 +3,8 @@ import ./interpolation { Degrees, Waypoint, error_bound, waypoint_at }
 import ./sky { Pass }
 import ./track { UnixMs }
 
-const tolerance: Degrees = 0.1
-
-// Gaps are sized for a little less than the tolerance. That leaves room for the true turn of the
-// Earth, which differs from mean sidereal time by UTC by up to 0.009 degrees.
+// Every move is held to a little less than a tenth of a degree. That leaves room for the true turn
+// of the Earth, which differs from mean sidereal time by UTC by up to 0.009 degrees.
 const aim: Degrees = 0.09
 
 pub data Plan { waypoints: List<Waypoint>, worst_error: Degrees }
@@ -55,12 +53,11 @@ spec fn is_sound_move(pass: Pass, from: Waypoint, to: Waypoint, worst_error: Deg
   pass.start_ms <= from.time_ms < to.time_ms <= pass.end_ms
     and to == waypoint_at(pass, to.time_ms, from.azimuth_deg)
     and error_bound(pass, from, to) <= worst_error
-    and (to.time_ms - from.time_ms == 1 or error_bound(pass, from, to) <= 0.09)
 }
 
 spec fn misses_in_one_ms(pass: Pass, from: Waypoint) -> Bool {
   pass.start_ms <= from.time_ms < pass.end_ms
-    and error_bound(pass, from, waypoint_at(pass, from.time_ms + 1, from.azimuth_deg)) >= 0.1
+    and error_bound(pass, from, waypoint_at(pass, from.time_ms + 1, from.azimuth_deg)) > 0.09
 }
 
 pub fn choose(pass: Pass) -> Plan {
@@ -98,17 +95,11 @@ pub fn choose(pass: Pass) -> Plan {
     }
   }
 
-  claim if succeeds { result.worst_error + 0.009 < 0.1 }
-
-  // Every move that could be split leaves a hundredth of a degree for the Earth's true turn.
   claim if succeeds {
-    every i in 1..result.waypoints.size {
-      result.waypoints[i].time_ms - result.waypoints[i - 1].time_ms == 1
-        or error_bound(pass, result.waypoints[i - 1], result.waypoints[i]) <= 0.09
-    }
+    result.worst_error <= 0.09 and result.worst_error + 0.009 < 0.1
   }
 
-  // A track is refused only if the millisecond that's named has a bound of a tenth of a degree.
+  // A track is refused only if the millisecond that's named has a bound of over 0.09 degrees.
   claim if fails TooFast(refusal) {
     any near: Degrees {
       misses_in_one_ms(pass, waypoint_at(pass, refusal.time_ms, near))
@@ -132,7 +123,7 @@ pub fn choose(pass: Pass) -> Plan {
     to = waypoint_at(pass, from.time_ms + next_gap_ms(pass, from), from.azimuth_deg)
     error = error_bound(pass, from, to)
     prove error <= 0.09 or to.time_ms == from.time_ms + 1
-    if error >= tolerance { fail TooFast { time_ms: from.time_ms } }
+    if error > aim { fail TooFast { time_ms: from.time_ms } }
 
     worst_error = max(worst_error, error)
     waypoints.push(to)

@@ -47,13 +47,6 @@ test "the mount stays within a tenth of a degree, whatever the Earth's true turn
   }
 }
 
-test "a millisecond across the zenith is refused, or else leaves room for the Earth's true turn" {
-  scene = model.scene([point(0, meridian, 39.902), point(1, meridian, 40.098)])
-  plan = choose(scene.pass()) catch TooFast(_) { return }
-  turned = model.Scene { ..scene, site: sky.Site { ..scene.site, longitude: each(-0.009, 0.009) } }
-  expect turned.worst_error(plan.waypoints[0], plan.waypoints[1], 101) < 0.1
-}
-
 test "gaps are shorter where the azimuth swings than where it's slow" {
   waypoints = checked_plan(each(model.star(0.3), model.satellite(0.3))).waypoints
   var moves = List<(F64, Int)>()
@@ -92,11 +85,21 @@ test "dates far from now are followed too" {
   _ = checked_plan(model.scene([0, 86_400_000].map(ms => point(shift_ms + ms, meridian, 40.0))))
 }
 
-test "a millisecond that misses the aim is still allowed up to a tenth of a degree, and no further" {
-  // Across the zenith, the error is half of the distance moved.
-  just_inside = model.scene([point(0, meridian, 39.902), point(1, meridian, 40.098)])
-  expect checked_plan(just_inside).worst_error > 0.098
+// The error of this move is half of the distance moved.
+fn across_zenith_in_one_ms(error: F64) -> model.Scene {
+  model.scene([point(0, meridian, 40.0 - error), point(1, meridian, 40.0 + error)])
+}
 
-  just_outside = model.scene([point(0, meridian, 39.899), point(1, meridian, 40.101)])
-  expect choose(just_outside.pass()) fails TooFast { time_ms: noon_ms }
+test "a move of one millisecond leaves room for the Earth's true turn too" {
+  scene = across_zenith_in_one_ms(0.088)
+  plan = checked_plan(scene)
+  expect plan.worst_error > 0.088
+
+  turned = model.Scene { ..scene, site: sky.Site { ..scene.site, longitude: each(-0.009, 0.009) } }
+  expect turned.worst_error(plan.waypoints[0], plan.waypoints[1], 101) < 0.1
+}
+
+test "a move of one millisecond that would use that room is refused" {
+  scene = across_zenith_in_one_ms(each(0.090_1, 0.098, 0.101))
+  expect choose(scene.pass()) fails TooFast { time_ms: noon_ms }
 }
