@@ -89,8 +89,10 @@ const reconnect_waits = [1s, 2s, 4s, 8s]
 // for.
 spec fn is_held_back(limit: Limit) -> Bool {
   after post(_, _) returned sent {
-    Turns.pause(limit.spacing()) called and any requested_wait(answer, _) returned wait {
-      identical(answer, sent) and if wait is some(duration) { Turns.pause(duration) called }
+    Turns.pause(limit.spacing()) called and any requested_wait(answer, its_limit) returned wait {
+      identical(answer, sent)
+        and its_limit == limit
+        and if wait is some(duration) { Turns.pause(duration) called }
     }
   }
 }
