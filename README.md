@@ -32,10 +32,11 @@ It should move each axis at a steady rate from one waypoint to the next. Times c
 | 2 | An option or the track is wrong. Nothing was sent |
 | 3 | The named batch wasn't accepted. Those before it were |
 | 4 | The named batch may have been accepted, so check the controller. Those before it were |
+| Any other | The run was killed, its output was lost (101), or the pipe that it printed to was closed (141). Any number of batches may have been accepted, so check the controller |
 
 ## What's proved, and what isn't
 **Proved**
-- The plan is made from the file and the site that you name. Every row of the track is read, and each is joined to the next.
+- The planner is given the file and the site that you name. Every row of the track is read, and each is joined to the next.
 - Waypoint times rise strictly and lie within the track's span. The first and last are the times of its endpoints.
 - `plan` prints one row for each waypoint, in order.
 - The batches hold every waypoint once, in order, and none is longer than the batch size. A request's body is its whole batch, and the program makes no other requests.
@@ -54,11 +55,11 @@ For each pair of waypoints, the program works out a bound on the error at every 
 - The stretches of the track that are looked up for a pair cover all of the time between them.
 
 **Only tested**
-- That the bound really covers the error, and that each waypoint points at the target. No proof goes into the trigonometry. The argument for the bound is in src/interpolation.stet, and each of its terms has a test that needs it. Both commands are compared with a separate model of the sky from sites in every hemisphere. The plan is also compared with it on generated tracks and on passes through the zenith, and the angles with a textbook's example.
-- That gaps are shorter near the keyhole, and that a track which can be followed isn't refused.
-- That requests really arrive no faster than the limit, and that waits are read correctly and honored. Scripted controllers check this, and so does a real HTTP server.
+- That the bound really covers the error, and that each waypoint points at the target from your site. No proof goes into the trigonometry. The argument for the bound is in src/interpolation.stet, and each of its terms has a test that needs it. Both commands are compared with a separate model of the sky from sites in every hemisphere. The plan is also compared with it on generated tracks and on passes through the zenith, and the angles with a textbook's example.
+- That gaps are shorter near the keyhole, and that stars and satellites aren't refused, however close they come to the zenith.
+- That all of a run's batches share one limiter, that requests really arrive no faster than the limit, and that waits are read correctly and honored. Scripted controllers check this, and so does a real HTTP server.
 - The timeout, trying again after a failure to connect, and not following redirects.
-- The values that are read from each row, the address and the JSON's field names, the text of what's printed, and which error gets exit code 1, 2 or 4.
+- The values that are read from each row, the address and the JSON's field names, the text of what's printed, including the worst error and the batch that's named, and which error gets exit code 1, 2 or 4.
 
 **Neither**
 - No real controller has been tried. The 0.009° that NOTES.md allows for the Earth's true turn is an assumption.
