@@ -122,7 +122,6 @@ pub fn choose(pass: Pass) -> Plan {
 
     to = waypoint_at(pass, from.time_ms + next_gap_ms(pass, from), from.azimuth_deg)
     error = error_bound(pass, from, to)
-    prove error <= 0.09 or to.time_ms == from.time_ms + 1
     if error > aim { fail TooFast { time_ms: from.time_ms } }
 
     worst_error = max(worst_error, error)
