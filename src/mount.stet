@@ -76,7 +76,7 @@ fn requested_wait(sent: web.SendResult, limit: Limit) -> Duration? {
   :response(response) = sent else return none
   now = earliest_clock(response, Clock.now())
   waits = response.headers.all("retry-after")
-    .filter_map(value => { time.parse_retry_after(value, now, limit: forever) })
+    .filter_map(value => time.parse_retry_after(value, now, limit: forever))
 
   if waits.max() is some(wait) { return wait }
   if response.status == 429 { limit.per } else { none }
