@@ -2,7 +2,8 @@
 import json
 import time
 import server/scenarios {
-  CommandResult, FakeResponse, PeerRequest, Peers, peer_address, run_command, set_peer, write_file,
+  CommandResult, FakeResponse, PeerRequest, Peers, becomes_true, peer_address, run_command,
+  set_peer, start_command, write_file,
 }
 import ./interpolation { Degrees, Waypoint }
 import ./model
@@ -24,10 +25,18 @@ const too_fast = """
   2000-01-01T12:00:00.001Z,280.46061837,40.5
   """
 
+const vega: [u8] = embed "../examples/vega.csv"
+
+const vega_summary = "Waypoints: 8\nWorst expected error: 0.089551 degrees\nFastest azimuth rate: 1.030 degrees a second\n"
+
 const plan_overhead = "plan overhead.csv --lat 40 --lon 0"
 
 fn with_tool(scene: fn()) {
-  files: [(Str, [u8])] = [("overhead.csv", overhead), ("too-fast.csv", too_fast)]
+  files: [(Str, [u8])] = [
+    ("overhead.csv", overhead),
+    ("too-fast.csv", too_fast),
+    ("vega.csv", vega),
+  ]
   scenarios.run(main, autostart: false, files: files, scene)
 }
 
@@ -104,13 +113,9 @@ test "north and east are positive" {
   })
 }
 
-const vega: [u8] = embed "../examples/vega.csv"
-
 test "the example in README.md prints what it says" {
   with_tool(() => {
-    write_file("vega.csv", vega)
-    expect run_command("plan vega.csv --lat 38.92 --lon -77.07").stderr
-      == "Waypoints: 8\nWorst expected error: 0.089551 degrees\nFastest azimuth rate: 1.030 degrees a second\n"
+    expect run_command("plan vega.csv --lat 38.92 --lon -77.07").stderr == vega_summary
   })
 }
 
@@ -291,5 +296,64 @@ test "whatever fails, no waypoint is repeated or skipped, and the observer is to
       3 => expect got.size == confirmed < planned.size
       else => expect confirmed <= got.size <= confirmed + 4
     }
+  })
+}
+
+// ## Waits
+
+// A controller that answers from `script`, and accepts once that's used.
+shared type ScriptedMount {
+  script: List<FakeResponse> = [],
+  request_times: List<MonotonicTime> = [],
+}
+
+ScriptedMount is Peers {
+  fn respond(edit self, _request: PeerRequest) -> FakeResponse {
+    @request_times.push(Clock.monotonic())
+    @script.get(@request_times.size - 1) else FakeResponse {}
+  }
+}
+
+fn answer_with_wait(status: Int, retry_after: Str) -> FakeResponse {
+  FakeResponse { status, headers: [("Retry-After", retry_after)], body: "" }
+}
+
+// Vega has 8 waypoints.
+fn send_vega(batch_size: Int = 100) -> Text {
+  limits = "--batch-size {batch_size} --requests 10 --per 1s"
+  "send vega.csv --lat 38.92 --lon -77.07 --mount {peer_address("mount")} {limits}"
+}
+
+test "a run reports its outcome at once, and then stays for its last answer's wait"
+    with Peers = ScriptedMount {} {
+  (status, exit_code, progress, failure) = each(
+    (200, 0, "Batch 1 of 1 accepted\n", ""),
+    (400, 3, "", "keyhole: batch 1 of 1 wasn't accepted: the controller answered 400\n"),
+    (
+      500,
+      4,
+      "",
+      "keyhole: batch 1 of 1 may have been accepted, so check the controller before you send again: the controller answered 500\n",
+    ),
+  )
+  Peers.script = [answer_with_wait(status, "2")]
+  with_tool(() => {
+    tool = start_command(send_vega())
+    expect becomes_true(500ms, () => tool.stderr().contains("staying"))
+    expect tool.stdout() == vega_summary + progress
+    expect tool.stderr() == "{failure}keyhole: the controller asked for a wait, so staying for 2s\n"
+
+    expect tool.wait_for_exit(3s) == exit_code and Peers.request_times.size == 1
+    expect 2s <= Clock.monotonic() - Peers.request_times[0] <= 2.1s
+  })
+}
+
+test "a run exits at once if its last answer has no wait, or one of zero"
+    with Peers = ScriptedMount {} {
+  Peers.script = [each(FakeResponse {}, answer_with_wait(200, "0"), answer_with_wait(200, "soon"))]
+  with_tool(() => {
+    expect run_command(send_vega())
+      == CommandResult { stdout: "{vega_summary}Batch 1 of 1 accepted\n" }
+    expect Clock.monotonic() - Peers.request_times[0] < 50ms
   })
 }
