@@ -3,6 +3,7 @@
 import cli
 import client
 import io
+import rate_limit
 import settings
 import system
 import web
@@ -165,6 +166,11 @@ fn main() -> u8 {
   claim if result == 1 or result == 2 { mount.stream never called }
   claim if result == 3 {
     any mount.stream(_, _, _) failed stopped { stopped.outcome is :not_taken }
+  }
+
+  // No wait outlasts the run. Each is slept through, unless the limiter has given a turn since.
+  claim after mount.requested_wait(_, _) returned some(wait) {
+    wait <= 0s or rate_limit.wait_for_turn returned _ or Timer.sleep(wait) called
   }
 
   options = cli.read<Options>("keyhole") catch e { return cli.report(e) }

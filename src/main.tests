@@ -357,3 +357,34 @@ test "a run exits at once if its last answer has no wait, or one of zero"
     expect Clock.monotonic() - Peers.request_times[0] < 50ms
   })
 }
+
+table DrawnStatus | code: Int {
+  accepted        | 200
+  refused         | 400
+  too_many        | 429
+  broken          | 500
+  unavailable     | 503
+}
+
+data DrawnAnswer { status: DrawnStatus, wait_seconds: WaitSeconds? }
+type WaitSeconds = Int where 0 <= it <= 5
+type DrawnAnswers = List<DrawnAnswer> where it.size <= 6
+
+test "however runs end, one straight after another never calls during a wait" (
+  answers: DrawnAnswers,
+) with Peers = ScriptedMount {} {
+  Peers.script = answers.map(answer => {
+    seconds = answer.wait_seconds else return FakeResponse { status: answer.status.code }
+    answer_with_wait(answer.status.code, "{seconds}")
+  })
+
+  with_tool(() => {
+    while Peers.request_times.size <= answers.size { _ = run_command(send_vega(batch_size: 4)) }
+
+    for i, answer in answers {
+      if answer.wait_seconds is some(seconds) {
+        expect Peers.request_times[i + 1] - Peers.request_times[i] >= 1s * seconds
+      }
+    }
+  })
+}
