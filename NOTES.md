@@ -4,7 +4,6 @@
 - **Is the tenth of a degree measured on the sky, or on each axis?** It's taken as the angle on the sky between where the mount points and where the target is. Close to the zenith the azimuth axis alone can be much further off while the target stays in view: 21° in README.md's example. Through the zenith itself the azimuth jumps by 180°, so no waypoints could hold that axis to a tenth of a degree.
 - **What is the controller's interface?** SPEC.md names none, so README.md defines a small one. Nothing says that a controller can recognize a repeat, so a batch that it may have taken is never sent again, and the run stops there.
 - **What is a track?** It's taken as timed right ascensions and declinations, and "the true path" as the great circle from each to the next.
-- **Should a wait outlast the run that was asked for it?** Nothing is saved between runs, and a run ends as soon as its last batch is accepted or one is refused. So a new run may call during a wait that came with that last answer, and rule 5's waits only hold within a run. The run could stay until the wait is over, which would delay its exit by as long, or save the wait in a file.
 - **Should runs at the same time share the limit?** They don't know of each other, so two of them call the controller at twice its limit, and their batches are mixed. A lock file would stop that on one machine.
 - **Should the reported error include the Earth's true turn?** SPEC.md asks for the interpolation error, so rule 2 is measured against the path that the program works out. On the real sky the mount can be up to 0.009° further off than reported, though still within rule 1. Adding that would raise every report by as much. The 0.009° itself supposes that UTC stays within 0.9 seconds of UT1, which will end when leap seconds do.
 - **What should happen across a leap second?** Waypoint times can't name one, and it's left out of the time between rows. So around it, a satellite that moves a degree a second can be a degree off, with no warning. Refusing such a track would take a table of leap seconds.
@@ -16,8 +15,9 @@
 2. The worst error that I'm told to expect is never less than the real one.
 3. Waypoint times are whole milliseconds that rise strictly, from my track's first point to its last.
 4. The controller gets every waypoint once, in order, in batches no longer than its batch size.
-5. The controller is never called faster than its limit allows, nor during a wait that it asked for.
+5. The controller is never called faster than its limit allows, nor during a wait that it asked for, whether by this run or by one that I start after this one has finished.
 6. I'm never told that a track was sent unless the controller accepted all of it.
+7. Staying for a wait sends nothing, and never changes the exit code or delays the news of what was accepted.
 
 ## Other rules that a user would notice
 - Every move is held to 0.09°, and a track is refused if even a move of one millisecond is over that. The rest is room for using mean sidereal time and taking UTC for UT1, which can add 0.009° that the reported error leaves out.

@@ -90,9 +90,9 @@ fn failure_of(stopped: mount.Stopped, batch_count: Int) -> Failure {
   }
 }
 
-fn send_plan(chosen: Plan, controller: Controller, address: web.Site) {
+fn send_plan(chosen: Plan, controller: Controller, address: web.Site, edit last_wait: Duration) {
   // The whole plan is streamed, in batches that fit and under the controller's own limit.
-  claim before mount.stream(_, limit, sent) {
+  claim before mount.stream(_, limit, sent, _) {
     sent.flat_map(batch => batch) == chosen.waypoints
       and sent.all(batch => batch.size <= controller.batch_size)
       and limit.requests == controller.requests
@@ -107,7 +107,9 @@ fn send_plan(chosen: Plan, controller: Controller, address: web.Site) {
 
   // The stream reports its own failures, so the client needn't log them too.
   with Http = client.new_pool(quiet: true) {
-    mount.stream(address, limit, parts) catch stopped { fail failure_of(stopped, parts.size) }
+    mount.stream(address, limit, parts, edit last_wait) catch stopped {
+      fail failure_of(stopped, parts.size)
+    }
   }
 }
 
@@ -131,9 +133,9 @@ spec fn is_plan_for(options: Options, chosen: Plan) -> Bool {
   }
 }
 
-fn run(options: Options) {
+fn run(options: Options, edit last_wait: Duration) {
   claim before print_plan(chosen) { is_plan_for(options, chosen) }
-  claim before send_plan(chosen, controller, _) {
+  claim before send_plan(chosen, controller, _, _) {
     is_plan_for(options, chosen)
       and options.command is :send(_, given)
       and identical(controller, given)
@@ -148,13 +150,28 @@ fn run(options: Options) {
     :plan(file) => print_plan(read_plan(file.path(), site))
     :send(file, controller) => {
       address = controller_address(controller)
-      send_plan(read_plan(file.path(), site), controller, address)
+      send_plan(read_plan(file.path(), site), controller, address, edit last_wait)
     }
   }
 }
 
+fn report_failure(failure: Failure) -> u8 {
+  message = match failure {
+    :cannot_follow(text) | :bad_input(text) | :not_taken(text) | :perhaps_taken(text) => text
+  }
+
+  io.report(exit_code(failure), "keyhole: {system.unquoted_line(message)}")
+}
+
+// Nothing is saved between runs, so only staying keeps the next one from calling during this wait.
+fn stay_for(wait: Duration) {
+  if wait <= 0s { return }
+  Log.line("keyhole: the controller asked for a wait, so staying for {wait}")
+  _ = Timer.sleep(wait)
+}
+
 fn main() -> u8 {
-  claim before run(options) {
+  claim before run(options, _) {
     any cli.read<Options>(_, _, _, _, _) returned given { identical(options, given) }
   }
 
@@ -165,7 +182,7 @@ fn main() -> u8 {
   claim if result == 0 { run returned _ or cli.report returned 0 }
   claim if result == 1 or result == 2 { mount.stream never called }
   claim if result == 3 {
-    any mount.stream(_, _, _) failed stopped { stopped.outcome is :not_taken }
+    any mount.stream(_, _, _, _) failed stopped { stopped.outcome is :not_taken }
   }
 
   // No wait outlasts the run. Each is slept through, unless the limiter has given a turn since.
@@ -173,14 +190,15 @@ fn main() -> u8 {
     wait <= 0s or rate_limit.wait_for_turn returned _ or Timer.sleep(wait) called
   }
 
+  // Staying comes after every request and after the news, and the run alone decides the exit code.
+  claim before mount.stream(_, _, _, _) { stay_for never called }
+  claim before stay_for(_) { run returned _ or io.report returned _ }
+  claim if run returned _ { result == 0 }
+  claim every run(_, _) failed failure { result == exit_code(failure) }
+
   options = cli.read<Options>("keyhole") catch e { return cli.report(e) }
-  run(options) catch failure {
-    message = match failure {
-      :cannot_follow(text) | :bad_input(text) | :not_taken(text) | :perhaps_taken(text) => text
-    }
-
-    return io.report(exit_code(failure), "keyhole: {system.unquoted_line(message)}")
-  }
-
-  0
+  var last_wait = 0s, code: u8 = 0
+  run(options, edit last_wait) catch failure { code = report_failure(failure) }
+  stay_for(last_wait)
+  code
 }

@@ -358,6 +358,15 @@ test "a run exits at once if its last answer has no wait, or one of zero"
   })
 }
 
+test "a run doesn't stay for a wait that it has already kept" with Peers = ScriptedMount {} {
+  Peers.script = [answer_with_wait(each(200, 429, 503), "2")]
+  with_tool(() => {
+    outcome = run_command(send_vega(batch_size: 4))
+    expect outcome.exit_code == 0 and not outcome.stderr.contains("staying")
+    expect Clock.monotonic() - Peers.request_times[Peers.request_times.size - 1] < 50ms
+  })
+}
+
 table DrawnStatus | code: Int {
   accepted        | 200
   refused         | 400

@@ -97,8 +97,15 @@ spec fn is_held_back(limit: Limit) -> Bool {
   }
 }
 
+// The limiter has given a turn since each wait that was asked for, apart from this one.
+spec fn is_only_wait_left(last_wait: Duration) -> Bool {
+  after requested_wait(_, _) returned some(wait) {
+    wait == last_wait or rate_limit.wait_for_turn returned _
+  }
+}
+
 // Returns once the controller has accepted the batch.
-fn deliver(api: web.Client, limit: Limit, batch: [Waypoint]) {
+fn deliver(api: web.Client, limit: Limit, batch: [Waypoint], edit last_wait: Duration) {
   // Every request has a turn of its own.
   claim before post(_, _) {
     last rate_limit.wait_for_turn returned _
@@ -128,6 +135,10 @@ fn deliver(api: web.Client, limit: Limit, batch: [Waypoint]) {
     every post(_, _) returned sent { sent.shows_not_done() }
   }
 
+  // No wait is forgotten, including one from before this call.
+  claim is_only_wait_left(last_wait)
+  claim last_wait == old last_wait or rate_limit.wait_for_turn returned _
+
   var failed_connections = 0
   loop {
     rate_limit.wait_for_turn(Turns) catch _ {
@@ -140,6 +151,7 @@ fn deliver(api: web.Client, limit: Limit, batch: [Waypoint]) {
     Turns.pause(limit.spacing())
     wait = requested_wait(sent, limit)
     if wait is some(duration) { Turns.pause(duration) }
+    last_wait = wait else 0s
 
     if sent is :response(response) and response.ok() and not response.upload_incomplete { return }
     if not sent.shows_not_done() {
@@ -161,9 +173,10 @@ fn deliver(api: web.Client, limit: Limit, batch: [Waypoint]) {
   }
 }
 
-// Sends the batches in order, and stops at the first that isn't accepted.
-pub fn stream(site: web.Site, limit: Limit, batches: [List<Waypoint>]) {
-  claim before deliver(_, _, batch) {
+// Sends the batches in order, and stops at the first that isn't accepted. Either way, it leaves
+// the wait that came with the last answer in `last_wait`, for the caller to stay for.
+pub fn stream(site: web.Site, limit: Limit, batches: [List<Waypoint>], edit last_wait: Duration) {
+  claim before deliver(_, _, batch, _) {
     deliver never failed
       and deliver.calls.size < batches.size
       and batch == batches[deliver.calls.size]
@@ -175,13 +188,15 @@ pub fn stream(site: web.Site, limit: Limit, batches: [List<Waypoint>]) {
   claim if fails Stopped(stopped) {
     stopped.accepted == deliver.calls.size - 1
       and deliver failed _
-      and every deliver(_, _, _) failed e { e.outcome == stopped.outcome }
+      and every deliver(_, _, _, _) failed e { e.outcome == stopped.outcome }
   }
 
   // Even the first request is held back, and each is under the controller's own limit.
-  claim before deliver(_, its_limit, _) {
+  claim before deliver(_, its_limit, _, _) {
     its_limit == limit and rate_limit.Limiter.pause(_, limit.spacing()) called
   }
+
+  claim is_only_wait_left(last_wait)
 
   api = web.Client { site, timeout: 10s }
   with Turns = rate_limit.Limiter.new(rate_limit.WindowLimit { n: 1, per: limit.spacing() }) {
@@ -189,7 +204,7 @@ pub fn stream(site: web.Site, limit: Limit, batches: [List<Waypoint>]) {
     Turns.pause(limit.spacing())
 
     for i, batch in batches {
-      deliver(api, limit, batch) catch e {
+      deliver(api, limit, batch, edit last_wait) catch e {
         fail Stopped { accepted: i, outcome: e.outcome, reason: e.reason }
       }
 

@@ -45,7 +45,8 @@ fn play(
     () => {
       start = Clock.monotonic()
       var stopped: Stopped? = none
-      stream(site, limit, numbered_batches(count)) catch e { stopped = e }
+      var last_wait = 0s
+      stream(site, limit, numbered_batches(count), edit last_wait) catch e { stopped = e }
       Session { arrivals: [], stopped, length_ms: (Clock.monotonic() - start).ms() }
     },
   )
@@ -137,7 +138,8 @@ fn play_hasty(answer: [Step]) -> Stopped? {
     },
     () => {
       var stopped: Stopped? = none
-      stream(site, two_a_second, [batch]) catch e { stopped = e }
+      var last_wait = 0s
+      stream(site, two_a_second, [batch], edit last_wait) catch e { stopped = e }
       stopped
     },
   )
@@ -392,12 +394,14 @@ test "a failure that won't pass by itself isn't tried again" {
     replies: [each(:not_sent(:denied), :not_sent(:tls_mismatch)), web.reply(200)],
   }
 
+  var last_wait = 0s
   with Http = edit http {
-    expect stream(web.site("http://mount"), two_a_second, numbered_batches(1)) fails Stopped {
-      accepted: 0,
-      outcome: :not_taken,
-      ..,
-    }
+    expect stream(
+      web.site("http://mount"),
+      two_a_second,
+      numbered_batches(1),
+      edit last_wait,
+    ) fails Stopped { accepted: 0, outcome: :not_taken, .. }
   }
 
   expect http.sent.size == 1

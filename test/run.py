@@ -6,6 +6,7 @@ import os
 import subprocess
 import threading
 import time
+from contextlib import contextmanager
 from datetime import datetime, timedelta, timezone
 from http.server import BaseHTTPRequestHandler, HTTPServer
 
@@ -38,6 +39,24 @@ def planned_waypoints():
     ]
 
 
+def write_vega():
+    start = datetime(2027, 7, 15, 3, tzinfo=timezone.utc)
+    write_track([(start, 279.47, 38.81), (start + timedelta(hours=3), 279.47, 38.81)])
+
+
+class QuietHandler(BaseHTTPRequestHandler):
+    def log_message(self, *_):
+        pass
+
+
+@contextmanager
+def serving(controller):
+    with HTTPServer(("127.0.0.1", int(os.environ["PORT"])), controller) as server:
+        threading.Thread(target=server.serve_forever, daemon=True).start()
+        yield
+        server.shutdown()
+
+
 def test_command_line():
     assert "usage" in run("--help").stdout
     assert "no such file or folder" in run("plan", "missing.csv", *SITE, exit_code=2).stderr
@@ -46,7 +65,7 @@ def test_command_line():
 def test_streaming():
     arrivals, accepted = [], []
 
-    class Controller(BaseHTTPRequestHandler):
+    class Controller(QuietHandler):
         def do_POST(self):
             arrivals.append(time.monotonic())
             body = json.loads(self.rfile.read(int(self.headers["content-length"])))
@@ -58,22 +77,43 @@ def test_streaming():
                 self.send_response(202)
             self.end_headers()
 
-        def log_message(self, *_):
-            pass
-
-    server = HTTPServer(("127.0.0.1", int(os.environ["PORT"])), Controller)
-    threading.Thread(target=server.serve_forever, daemon=True).start()
-
-    start = datetime(2027, 7, 15, 3, tzinfo=timezone.utc)
-    write_track([(start, 279.47, 38.81), (start + timedelta(hours=3), 279.47, 38.81)])
+    write_vega()
     limits = ["--batch-size", "3", "--requests", "5", "--per", "1s"]
-    run("send", "track.csv", *SITE, "--mount", os.environ["URL"], *limits)
-    server.shutdown()
+    with serving(Controller):
+        run("send", "track.csv", *SITE, "--mount", os.environ["URL"], *limits)
 
     assert sum(accepted, []) == planned_waypoints()
     assert len(accepted) > 2 and all(len(batch) <= 3 for batch in accepted)
     assert all(later - earlier >= 0.2 for earlier, later in zip(arrivals, arrivals[1:]))
     assert arrivals[2] - arrivals[1] >= 1
+
+
+def test_staying():
+    """The news comes through a real pipe before the stay, and the exit after it."""
+    arrivals = []
+
+    class Controller(QuietHandler):
+        def do_POST(self):
+            self.rfile.read(int(self.headers["content-length"]))
+            arrivals.append(time.monotonic())
+            self.send_response(200)
+            self.send_header("Retry-After", "2")
+            self.end_headers()
+
+    write_vega()
+    limits = ["--batch-size", "100", "--requests", "10", "--per", "1s"]
+    command = [os.environ["PROGRAM"], "send", "track.csv", *SITE, "--mount", os.environ["URL"]]
+    with serving(Controller), subprocess.Popen(
+        command + limits, stdout=subprocess.PIPE, stderr=subprocess.STDOUT, text=True
+    ) as tool:
+        lines = [tool.stdout.readline() for _ in range(5)]
+        assert time.monotonic() - arrivals[0] < 2
+        assert lines[3:] == [
+            "Batch 1 of 1 accepted\n",
+            "keyhole: the controller asked for a wait, so staying for 2s\n",
+        ]
+        assert tool.wait(60) == 0
+        assert time.monotonic() - arrivals[0] >= 2 and len(arrivals) == 1
 
 
 def test_large_track():
@@ -90,4 +130,5 @@ def test_large_track():
 
 test_command_line()
 test_streaming()
+test_staying()
 test_large_track()
