@@ -397,3 +397,39 @@ test "however runs end, one straight after another never calls during a wait" (
     }
   })
 }
+
+test "each value in a list of waits or dates counts" with Peers = ScriptedMount {} {
+  (status, date, retry_after, wait) = each(
+    (429, "", "1, 3", 3s),
+    (503, "", "3,1", 3s),
+    (429, "", "soon, 2", 2s),
+    (503, "Thu, 07 Jan 2027 12:00:00 GMT", "1, Thu, 07 Jan 2027 12:00:03 GMT, 2", 3s),
+    (
+      429,
+      "Thu, 07 Jan 2027 12:00:02 GMT, Thu, 07 Jan 2027 12:00:00 GMT",
+      "Thu, 07 Jan 2027 12:00:03 GMT",
+      3s,
+    ),
+  )
+  var answer = answer_with_wait(status, retry_after)
+  if date != "" { answer.headers.push(("Date", date)) }
+  Peers.script = [answer]
+  with_tool(() => {
+    expect run_command(send_vega()) == CommandResult {
+      stdout: "{vega_summary}Batch 1 of 1 accepted\n",
+      stderr: "keyhole: the controller is busy, so waiting {wait}\n",
+    }
+
+    expect wait <= Peers.request_times[1] - Peers.request_times[0] <= wait + 50ms
+  })
+}
+
+test "a 503 whose list names no wait stops the run at once" with Peers = ScriptedMount {} {
+  Peers.script = [answer_with_wait(503, "soon, later")]
+  with_tool(() => {
+    outcome = run_command(send_vega())
+    expect outcome.exit_code == 3 and Peers.request_times.size == 1
+    expect outcome.stderr == "keyhole: batch 1 of 1 wasn't accepted: the controller answered 503\n"
+    expect Clock.monotonic() - Peers.request_times[0] < 50ms
+  })
+}

@@ -235,6 +235,12 @@ test "an answer that has two dates waits for the clock that's further behind" {
   expect session.batch_numbers() == [0, 0] and 600_000 <= session.gap_ms(1) <= 600_050
 }
 
+test "a byte that isn't text doesn't hide the rest of a list" {
+  head = concat(["HTTP/1.1 429 X\r\nretry-after: ", [0xff], ", 30\r\ncontent-length: 0\r\n\r\n"])
+  session = play(1, [[Step { action: :send(head) }, Step { action: :close }]])
+  expect 30_000 <= session.gap_ms(1) <= 30_050
+}
+
 test "a wait is heard even if its header comes well after the status" {
   slow = [
     test_peers.send(0, "HTTP/1.1 429 X\r\n"),
