@@ -283,34 +283,82 @@ test "a refusal is final even if it names a wait" {
   expect session.stopped is some(Stopped { accepted: 0, outcome: :not_taken, .. })
 }
 
-// A header of an answer. Its date is that many seconds after 1970 began, long before our clock.
-type Header = wait_for(u8) | wait_until(u8) | date(u8) | unreadable_wait | unreadable_date
-type Headers = List<Header> where it.size <= 6
+// The three ways to write an HTTP date.
+type DateForm = usual | long_weekday | no_comma
 
-fn http_date(seconds: u8) -> Text { time.format_http(Moment.from_seconds(Int(seconds))) }
+// That many seconds after 2000 began, long before our clock.
+data Date { seconds: u8, form: DateForm }
 
-table Header.line(self) -> Text {
-  :wait_for(seconds)   => "Retry-After: {seconds}"
-  :wait_until(seconds) => "retry-after: {http_date(seconds)}"
-  :date(seconds)       => "Date: {http_date(seconds)}"
-  :unreadable_wait     => "retry-after: soon"
-  :unreadable_date     => "date: today"
+fn Date.text(self) -> Text {
+  clock = "00:{(@seconds / 60).zero_pad(2)}:{(@seconds % 60).zero_pad(2)}"
+  match @form {
+    :usual => "Sat, 01 Jan 2000 {clock} GMT"
+    :long_weekday => "Saturday, 01-Jan-00 {clock} GMT"
+    :no_comma => "Sat Jan  1 {clock} 2000"
+  }
+}
+
+table Unreadable | text: Str {
+  word           | "soon"
+  empty          | ""
+  weekday        | "Sat"
+  other_zone     | "Sat, 01 Jan 2000 01:00:00 EST"
+}
+
+type Value =
+  | wait_for(u8)
+  | wait_until(Date)
+  | date(Date)
+  | unreadable_wait(Unreadable)
+  | unreadable_date(Unreadable)
+
+table Value.header(self) -> (Text, Text) {
+  :wait_for(seconds)     => ("Retry-After", "{seconds}")
+  :wait_until(date)      => ("retry-after", date.text())
+  :date(date)            => ("Date", date.text())
+  :unreadable_wait(junk) => ("retry-after", junk.text)
+  :unreadable_date(junk) => ("date", junk.text)
+}
+
+table Comma | text: Str {
+  usual     | ", "
+  tight     | ","
+  padded    | " \t, \t"
+}
+
+// With a comma, a value is joined to the latest header of its name, if there is one.
+data Listed { value: Value, comma: Comma? }
+type ListedValues = List<Listed> where it.size <= 8
+
+fn header_lines(values: [Listed]) -> Text {
+  var lines = List<Text>()
+  for listed in values {
+    (name, text) = listed.value.header()
+    if listed.comma is some(comma)
+        and lines.find_last_where(line => line.lower_ascii().starts_with(name.lower_ascii()))
+          is some(at) {
+      lines[at].add("{comma.text}{text}")
+    } else {
+      lines.push("{name}: {text}")
+    }
+  }
+
+  lines.map(line => "{line}\r\n").join("")
 }
 
 test "the next request comes as soon as every wait in an answer is over, by every clock in it" (
-  headers: Headers,
+  values: ListedValues,
 ) {
-  lines = headers.map(header => "{header.line()}\r\n").join("")
-  head = "HTTP/1.1 {each(200, 429)} X\r\n{lines}content-length: 0\r\n\r\n"
+  head = "HTTP/1.1 {each(200, 429)} X\r\n{header_lines(values)}content-length: 0\r\n\r\n"
   session =
     play(2, [[test_peers.send(0, head), Step { action: :close }]], Limit { requests: 1, per: 1s })
 
   var longest = 1
-  for header in headers {
-    if header is :wait_for(seconds) { longest = max(longest, Int(seconds)) }
-    for other in headers {
-      if header is :wait_until(end) and other is :date(start) {
-        longest = max(longest, Int(end) - Int(start))
+  for listed in values {
+    if listed.value is :wait_for(seconds) { longest = max(longest, Int(seconds)) }
+    for other in values {
+      if listed.value is :wait_until(end) and other.value is :date(start) {
+        longest = max(longest, Int(end.seconds) - Int(start.seconds))
       }
     }
   }
