@@ -28,7 +28,7 @@
 - A leap second is read as the second after it, so a track that has rows at the same point in both is refused.
 - Two consecutive rows that are over 179.999° apart are refused, since the way between them is unclear.
 - Requests are evenly spaced, with no bursts. Each comes at least `--per` divided by `--requests` after the last answer, or after the start, so one run straight after another keeps to the limit too. Runs at the same time don't know of each other.
-- The controller's waits are honored however long or many they are, even with a 2xx. A 429 that names none waits for one `--per`. A wait until a date lasts until both this machine's clock and the controller's, by its `Date` header, have got there. If an answer repeats either header, the longest wait holds.
-- A `Retry-After` that can't be read, such as a list like `5, 30`, names no wait. Nor does one whose headers break off or give an invalid length. A 503 that names none stops the run.
+- The controller's waits are honored however long or many they are, even with a 2xx. A 429 that names none waits for one `--per`. A wait until a date lasts until both this machine's clock and the controller's, by its `Date` header, have got there. If an answer repeats either header, or lists several values in one, the longest wait holds.
+- A value in `Retry-After` or `Date` that can't be read is passed over, and the others still count. A date's own comma doesn't split a list. An answer whose headers break off or give an invalid length names no wait. A 503 that names none stops the run.
 - A failure to connect is tried again after 1, 2, 4 and 8 seconds, unless it can't pass by itself, as with a bad certificate. That count starts again once the controller has answered. A request times out after 10 seconds, and redirects aren't followed.
 - A new run starts again from the first batch.

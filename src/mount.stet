@@ -63,10 +63,36 @@ fn describe(sent: web.SendResult) -> Text {
   if response.upload_incomplete { "{answer}, and didn't read the whole batch" } else { answer }
 }
 
+// Splits a header at its commas, apart from those that are inside a date.
+fn split_list(list: [u8], now: Moment) -> List<List<u8>> {
+  var values = List<List<u8>>()
+  for part in list.split(',') {
+    if edit values.last() is some(previous) {
+      joined = concat([previous, ",", part.trim_end()])
+      if time.parse_http(joined, now) is not none {
+        previous = joined
+        continue
+      }
+    }
+
+    values.push(copy part.trim())
+  }
+
+  values
+}
+
+// A proxy may join the headers that share a name into one list. They're read as bytes, since
+// `Headers.all` would drop a whole list for one value that isn't UTF-8.
+fn header_values(response: web.Response, name: Str, now: Moment) -> List<List<u8>> {
+  response.headers.raw().flat_map(((header, list)) => {
+    if header.equals_no_case_ascii(name) { split_list(list, now) } else { [] }
+  })
+}
+
 // A wait until a date isn't over until every clock has got there. So it's counted from the
 // controller's own time, if that's behind ours.
 fn earliest_clock(response: web.Response, now: Moment) -> Moment {
-  dates = response.headers.all("date").filter_map(date => time.parse_http(date, now))
+  dates = header_values(response, "date", now).filter_map(date => time.parse_http(date, now))
   min(now, dates.min() else now)
 }
 
@@ -75,7 +101,7 @@ fn earliest_clock(response: web.Response, now: Moment) -> Moment {
 fn requested_wait(sent: web.SendResult, limit: Limit) -> Duration? {
   :response(response) = sent else return none
   now = earliest_clock(response, Clock.now())
-  waits = response.headers.all("retry-after")
+  waits = header_values(response, "retry-after", now)
     .filter_map(value => time.parse_retry_after(value, now, limit: forever))
 
   if waits.max() is some(wait) { return wait }
