@@ -433,3 +433,15 @@ test "a 503 whose list names no wait stops the run at once" with Peers = Scripte
     expect Clock.monotonic() - Peers.request_times[0] < 50ms
   })
 }
+
+// The simulated clock starts just after 09:00.
+test "a controller's clock that's an hour fast doesn't stretch a wait"
+    with Peers = ScriptedMount {} {
+  var answer = answer_with_wait(429, "Mon, 01 Mar 2027 10:00:02 GMT")
+  answer.headers.push(("Date", "Mon, 01 Mar 2027 10:00:00 GMT"))
+  Peers.script = [answer]
+  with_tool(() => {
+    expect run_command(send_vega()).stderr == "keyhole: the controller is busy, so waiting 2s\n"
+    expect 2s <= Peers.request_times[1] - Peers.request_times[0] <= 2050ms
+  })
+}
