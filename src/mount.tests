@@ -286,15 +286,27 @@ test "a refusal is final even if it names a wait" {
 // The three ways to write an HTTP date.
 type DateForm = usual | long_weekday | no_comma
 
-// That many seconds after 2000 began, long before our clock.
+// The hour that an answer's dates are in, on a Monday. Our clock starts just after 09:00.
+table Hour     | start: Str {
+  years_behind | "2000-01-03T00:00:00Z"
+  behind       | "2027-03-01T08:00:00Z"
+  ours         | "2027-03-01T09:00:00Z"
+  ahead        | "2027-03-01T10:00:00Z"
+}
+
 data Date { seconds: u8, form: DateForm }
 
-fn Date.text(self) -> Text {
-  clock = "00:{(@seconds / 60).zero_pad(2)}:{(@seconds % 60).zero_pad(2)}"
+fn Date.moment(self, hour: Hour) -> Moment {
+  (time.parse(hour.start) else panic("not a time")) + 1s * Int(@seconds)
+}
+
+fn Date.text(self, hour: Hour) -> Text {
+  usual = time.format_http(@moment(hour))
+  [_, day, month, year, clock, _] = usual.words().list() else panic("not a date")
   match @form {
-    :usual => "Sat, 01 Jan 2000 {clock} GMT"
-    :long_weekday => "Saturday, 01-Jan-00 {clock} GMT"
-    :no_comma => "Sat Jan  1 {clock} 2000"
+    :usual => usual
+    :long_weekday => "Monday, {day}-{month}-{year[2..]} {clock} GMT"
+    :no_comma => "Mon {month} {day.trim_prefix("0").pad_start(2)} {clock} {year}"
   }
 }
 
@@ -312,12 +324,14 @@ type Value =
   | unreadable_wait(Unreadable)
   | unreadable_date(Unreadable)
 
-table Value.header(self) -> (Text, Text) {
-  :wait_for(seconds)     => ("Retry-After", "{seconds}")
-  :wait_until(date)      => ("retry-after", date.text())
-  :date(date)            => ("Date", date.text())
-  :unreadable_wait(junk) => ("retry-after", junk.text)
-  :unreadable_date(junk) => ("date", junk.text)
+fn Value.header(self, hour: Hour) -> (Text, Text) {
+  match self {
+    :wait_for(seconds) => ("Retry-After", "{seconds}")
+    :wait_until(date) => ("retry-after", date.text(hour))
+    :date(date) => ("Date", date.text(hour))
+    :unreadable_wait(junk) => ("retry-after", junk.text)
+    :unreadable_date(junk) => ("date", junk.text)
+  }
 }
 
 table Comma | text: Str {
@@ -330,10 +344,10 @@ table Comma | text: Str {
 data Listed { value: Value, comma: Comma? }
 type ListedValues = List<Listed> where it.size <= 8
 
-fn header_lines(values: [Listed]) -> Text {
+fn header_lines(values: [Listed], hour: Hour) -> Text {
   var lines = List<Text>()
   for listed in values {
-    (name, text) = listed.value.header()
+    (name, text) = listed.value.header(hour)
     if listed.comma is some(comma)
         and lines.find_last_where(line => line.lower_ascii().starts_with(name.lower_ascii()))
           is some(at) {
@@ -346,24 +360,31 @@ fn header_lines(values: [Listed]) -> Text {
   lines.map(line => "{line}\r\n").join("")
 }
 
-test "the next request comes as soon as every wait in an answer is over, by every clock in it" (
+test "the next request comes as soon as every wait is over, by the answer's clocks or else ours" (
   values: ListedValues,
+  hour: Hour,
 ) {
-  head = "HTTP/1.1 {each(200, 429)} X\r\n{header_lines(values)}content-length: 0\r\n\r\n"
+  head = "HTTP/1.1 {each(200, 429)} X\r\n{header_lines(values, hour)}content-length: 0\r\n\r\n"
+  began = Clock.now()
   session =
     play(2, [[test_peers.send(0, head), Step { action: :close }]], Limit { requests: 1, per: 1s })
 
-  var longest = 1
+  var clocks = List<Moment>()
   for listed in values {
-    if listed.value is :wait_for(seconds) { longest = max(longest, Int(seconds)) }
-    for other in values {
-      if listed.value is :wait_until(end) and other.value is :date(start) {
-        longest = max(longest, Int(end.seconds) - Int(start.seconds))
-      }
+    if listed.value is :date(date) { clocks.push(date.moment(hour)) }
+  }
+
+  if clocks.is_empty() { clocks.push(began + 1ms * session.arrivals[0].at_ms) }
+
+  var longest = 1s
+  for listed in values {
+    if listed.value is :wait_for(seconds) { longest = max(longest, 1s * Int(seconds)) }
+    if listed.value is :wait_until(end) {
+      for clock in clocks { longest = max(longest, end.moment(hour) - clock) }
     }
   }
 
-  expect session.stopped is none and 0 <= session.gap_ms(1) - longest * 1000 <= 150
+  expect session.stopped is none and 0 <= session.gap_ms(1) - longest.ms() <= 150
 }
 
 data Reply { wait_seconds: WaitSeconds?, delay_ms: u8 }
