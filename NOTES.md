@@ -7,7 +7,6 @@
 - **Should runs at the same time share the limit?** They don't know of each other, so two of them call the controller at twice its limit, and their batches are mixed. A lock file would stop that on one machine.
 - **Should the reported error include the Earth's true turn?** SPEC.md asks for the interpolation error, so rule 2 is measured against the path that the program works out. On the real sky the mount can be up to 0.009° further off than reported, though still within rule 1. Adding that would raise every report by as much. The 0.009° itself supposes that UTC stays within 0.9 seconds of UT1, which will end when leap seconds do.
 - **What should happen across a leap second?** Waypoint times can't name one, and it's left out of the time between rows. So around it, a satellite that moves a degree a second can be a degree off, with no warning. Refusing such a track would take a table of leap seconds.
-- **Should a controller's clock decide alone when a wait until a date is over?** The wait lasts until this machine's clock gets there too. So if the controller's is an hour fast, a wait of 2 seconds lasts an hour, and the pass may be missed.
 - **Should `send` carry on if nobody reads its output?** It ends as other commands do, so `send … | head` leaves the controller with part of the track.
 
 ## Rules that must always hold
@@ -28,7 +27,8 @@
 - A leap second is read as the second after it, so a track that has rows at the same point in both is refused.
 - Two consecutive rows that are over 179.999° apart are refused, since the way between them is unclear.
 - Requests are evenly spaced, with no bursts. Each comes at least `--per` divided by `--requests` after the last answer, or after the start, so one run straight after another keeps to the limit too. Runs at the same time don't know of each other.
-- The controller's waits are honored however long or many they are, even with a 2xx. A 429 that names none waits for one `--per`. A wait until a date lasts until both this machine's clock and the controller's, by its `Date` header, have got there. If an answer repeats either header, or lists several values in one, the longest wait holds.
+- The controller's waits are honored however long or many they are, even with a 2xx. A 429 that names none waits for one `--per`. If an answer repeats `Retry-After`, or lists several values in one, the longest wait holds.
+- A wait until a date is the time from the answer's `Date` to that date, counted from the answer's arrival. Of several, the earliest `Date` counts. Without a readable one, this machine's clock decides.
 - A value in `Retry-After` or `Date` that can't be read is passed over, and the others still count. A date's own comma doesn't split a list. An answer whose headers break off or give an invalid length names no wait. A 503 that names none stops the run.
 - A failure to connect is tried again after 1, 2, 4 and 8 seconds, unless it can't pass by itself, as with a bad certificate. That count starts again once the controller has answered. A request times out after 10 seconds, and redirects aren't followed.
 - A new run starts again from the first batch.

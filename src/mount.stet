@@ -89,18 +89,18 @@ fn header_values(response: web.Response, name: Str, now: Moment) -> List<List<u8
   })
 }
 
-// A wait until a date isn't over until every clock has got there. So it's counted from the
-// controller's own time, if that's behind ours.
-fn earliest_clock(response: web.Response, now: Moment) -> Moment {
+// When the controller answered, by its own clock, or by ours if it doesn't say. Of several dates,
+// the earliest gives the longest wait.
+fn answered_at(response: web.Response, now: Moment) -> Moment {
   dates = header_values(response, "date", now).filter_map(date => time.parse_http(date, now))
-  min(now, dates.min() else now)
+  dates.min() else now
 }
 
 // The longest wait that the controller asked for, with a batch that it accepted or one that it put
 // off. If it only says that there were too many requests, a whole period clears its count.
 fn requested_wait(sent: web.SendResult, limit: Limit) -> Duration? {
   :response(response) = sent else return none
-  now = earliest_clock(response, Clock.now())
+  now = answered_at(response, Clock.now())
   waits = header_values(response, "retry-after", now)
     .filter_map(value => time.parse_retry_after(value, now, limit: forever))
 

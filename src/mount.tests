@@ -218,9 +218,14 @@ test "a wait until a date lasts until the controller's clock gets there, if that
   expect session.batch_numbers() == [0, 0] and 600_000 <= session.gap_ms(1) <= 600_050
 }
 
-test "a controller's clock that's ahead or unreadable doesn't shorten a wait" {
-  its_date = each("Mon, 01 Mar 2027 09:09:00 GMT", "today")
-  session = play(1, [asks_to_wait_until("Mon, 01 Mar 2027 09:10:00 GMT", its_date)])
+test "a wait until a date ends when the controller's clock gets there, if that's ahead" {
+  session =
+    play(1, [asks_to_wait_until("Mon, 01 Mar 2027 09:10:00 GMT", "Mon, 01 Mar 2027 09:09:00 GMT")])
+  expect session.batch_numbers() == [0, 0] and 60_000 <= session.gap_ms(1) <= 60_050
+}
+
+test "a controller's clock that's unreadable doesn't shorten a wait" {
+  session = play(1, [asks_to_wait_until("Mon, 01 Mar 2027 09:10:00 GMT", "today")])
   expect session.batch_numbers() == [0, 0] and 590_000 <= session.gap_ms(1) <= 601_000
 }
 
