@@ -119,6 +119,25 @@ test "the example in README.md prints what it says" {
   })
 }
 
+test "a plan is printed exactly, with a leap second as the second after it" {
+  (rows, printed) = each(
+    (
+      "2027-07-15T01:00:00Z,279.5,38.8\n2027-07-15T01:01:00Z,279.5,38.8\n",
+      "2027-07-15T01:00:00.000Z,74.245597,52.392056\n2027-07-15T01:01:00.000Z,74.334297,52.579809\n",
+    ),
+    (
+      "2016-12-31T23:59:50Z,30,10\n2016-12-31T23:59:60Z,30,10\n",
+      "2016-12-31T23:59:50.000Z,167.359772,60.540895\n2017-01-01T00:00:00.000Z,167.442193,60.547986\n",
+    ),
+  )
+  with_tool(() => {
+    write_file("short.csv", "time,ra_deg,dec_deg\n{rows}")
+    outcome = run_command("plan short.csv --lat 38.92 --lon -77.07")
+    expect outcome.exit_code == 0 and outcome.stderr.contains("Worst")
+    expect outcome.stdout == "time,azimuth_deg,altitude_deg\n{printed}"
+  })
+}
+
 test "a target that can't be followed is refused" {
   with_tool(() => {
     expect run_command("plan too-fast.csv --lat 40 --lon 0") == CommandResult {
@@ -234,6 +253,25 @@ test "one run straight after another keeps to the limit" {
 test "nothing is sent for a target that can't be followed" {
   with_tool(() => {
     expect run_command(send_command("too-fast.csv")).exit_code == 1
+    expect Peers.request_times.is_empty()
+  })
+}
+
+test "nothing is sent or printed for a track that's refused" {
+  (rows, exit_code, reason) = each(
+    ("2016-12-31T23:59:60Z,30,10\n2017-01-01T00:00:00Z,30,10\n", 2, "track"),
+    (
+      "2027-07-15T03:00:00Z,260.676563,38.42\n2027-07-15T03:00:00.001Z,260.676563,39.42\n",
+      1,
+      "too fast",
+    ),
+  )
+  with_tool(() => {
+    write_file("bad.csv", "time,ra_deg,dec_deg\n{rows}")
+    outcome = run_command("send bad.csv --lat 38.92 --lon -77.07 {controller_arguments()}")
+    expect outcome.exit_code == exit_code
+      and outcome.stdout == ""
+      and outcome.stderr.contains(reason)
     expect Peers.request_times.is_empty()
   })
 }
