@@ -1,17 +1,11 @@
 # Notes
 
 ## Open questions
-- **Is the tenth of a degree measured on the sky, or on each axis?** It's taken as the angle on the sky between where the mount points and where the target is. Close to the zenith the azimuth axis alone can be much further off while the target stays in view: 21° in README.md's example. Through the zenith itself the azimuth jumps by 180°, so no waypoints could hold that axis to a tenth of a degree.
-- **What is the controller's interface?** SPEC.md names none, so README.md defines a small one. Nothing says that a controller can recognize a repeat, so a batch that it may have taken is never sent again, and the run stops there.
-- **What is a track?** It's taken as timed right ascensions and declinations, and "the true path" as the great circle from each to the next.
-- **Should runs at the same time share the limit?** They don't know of each other, so two of them call the controller at twice its limit, and their batches are mixed. A lock file would stop that on one machine.
-- **Should the reported error include the Earth's true turn?** SPEC.md asks for the interpolation error, so rule 2 is measured against the path that the program works out. On the real sky the mount can be up to 0.009° further off than reported, though still within rule 1. Adding that would raise every report by as much. The 0.009° itself supposes that UTC stays within 0.9 seconds of UT1, which will end when leap seconds do.
-- **What should happen across a leap second?** Waypoint times can't name one, and it's left out of the time between rows. So around it, a satellite that moves a degree a second can be a degree off, with no warning. Refusing such a track would take a table of leap seconds.
-- **Should `send` carry on if nobody reads its output?** It ends as other commands do, so `send … | head` leaves the controller with part of the track.
+- **Should a 503 whose `Retry-After` can't be read exit with 4?** It stops the run at once, as one with no header does. But it exits with 3, since the header itself is taken to mean that the batch wasn't accepted, while a 503 with no header exits with 4.
 
 ## Rules that must always hold
-1. Between waypoints, my telescope never points more than a tenth of a degree from the target.
-2. The worst error that I'm told to expect is never less than the real one.
+1. Between waypoints, my telescope never points more than a tenth of a degree from the target, measured on the sky.
+2. The worst error that I'm told to expect is never less than the real interpolation error. It leaves out the Earth's true turn.
 3. Waypoint times are whole milliseconds that rise strictly, from my track's first point to its last.
 4. The controller gets every waypoint once, in order, in batches no longer than its batch size.
 5. The controller is never called faster than its limit allows, nor during a wait that it asked for, whether by this run or by one that I start after this one has finished.
@@ -26,7 +20,7 @@
 - A track is sent whatever its dates, even if they're past, and as soon as the limit allows.
 - A leap second is read as the second after it, so a track that has rows at the same point in both is refused.
 - Two consecutive rows that are over 179.999° apart are refused, since the way between them is unclear.
-- Requests are evenly spaced, with no bursts. Each comes at least `--per` divided by `--requests` after the last answer, or after the start, so one run straight after another keeps to the limit too. Runs at the same time don't know of each other.
+- Requests are evenly spaced, with no bursts. Each comes at least `--per` divided by `--requests` after the last answer, or after the start, so one run straight after another keeps to the limit too.
 - The controller's waits are honored however long or many they are, even with a 2xx. A 429 that names none waits for one `--per`. If an answer repeats `Retry-After`, or lists several values in one, the longest wait holds.
 - A wait until a date is the time from the answer's `Date` to that date, counted from the answer's arrival. Of several, the earliest `Date` counts. Without a readable one, this machine's clock decides.
 - A value in `Retry-After` or `Date` that can't be read is passed over, and the others still count. A date's own comma doesn't split a list. An answer whose headers break off or give an invalid length names no wait. A 503 that names none stops the run.

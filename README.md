@@ -23,7 +23,7 @@ Both report what to expect, `plan` on standard error:
 
     {"waypoints":[{"time_ms":1815620400000,"azimuth_deg":84.498311,"altitude_deg":75.392507}]}
 
-It should move each axis at a steady rate from one waypoint to the next. Times count from 1970 in UTC. Azimuth runs from north through east, and carries on past 360 or below 0 instead of jumping. Any 2xx accepts a batch, unless the controller is seen to stop reading before the batch's end. A 429, or a 503 with `Retry-After`, puts it off, and it's sent again after the wait.
+It should move each axis at a steady rate from one waypoint to the next. Times count from 1970 in UTC. Azimuth runs from north through east, and carries on past 360 or below 0 instead of jumping. Any 2xx accepts a batch, unless the controller is seen to stop reading before the batch's end. A 429, or a 503 with `Retry-After`, puts it off, and it's sent again after the wait. `Retry-After` may give seconds, a date or a list of them, and a date goes by the controller's own clock if the answer has a `Date`.
 
 **If the last answer asks for a wait,** `send` reports its outcome at once, and stays until the wait is over, so that your next run can't call too soon. It then exits with the code for that outcome. It says so on standard error:
 
@@ -37,6 +37,14 @@ It should move each axis at a steady rate from one waypoint to the next. Times c
 | 3 | The named batch wasn't accepted. Those before it were |
 | 4 | The named batch may have been accepted, so check the controller. Those before it were |
 | Any other | The run was killed, its output was lost (101), or the pipe that it printed to was closed (141). Any number of batches may have been accepted, so check the controller |
+
+## Limits
+- **The tenth of a degree is on the sky, not on each axis.** Near the zenith the azimuth axis alone can be much further off while the target stays in view: 21° in the example above.
+- **The reported error is the interpolation error alone.** The Earth's true turn can add up to 0.009°, which still leaves the mount within a tenth of a degree.
+- **Don't follow a fast target across a leap second.** It's left out of the time between rows, so a satellite that moves a degree a second can be a degree off, with no warning.
+- **Run only one `send` at a time for each controller.** Runs don't share the limit or the waits, and nothing is saved between them.
+- **A batch in doubt is never sent again unasked.** The run stops there, with exit code 4.
+- **`send` ends if its output is closed,** so `send … | head` can leave the controller with part of the track. A run that ends that way, or is killed, doesn't stay for a wait.
 
 ## What's proved, and what isn't
 **Proved**
@@ -67,4 +75,4 @@ For each pair of waypoints, the program works out a bound on the error at every 
 - The values that are read from each row, the address and the JSON's field names, the text of what's printed, including the worst error, the batch that's named and the line about staying, and which error gets exit code 1, 2 or 4.
 
 **Neither**
-- No real controller has been tried. The 0.009° that NOTES.md allows for the Earth's true turn is an assumption.
+- No real controller has been tried. The 0.009° that's allowed for the Earth's true turn is an assumption, which needs UTC to stay within 0.9 seconds of UT1.
