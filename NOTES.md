@@ -23,6 +23,6 @@
 - Requests are evenly spaced, with no bursts. Each comes at least `--per` divided by `--requests` after the last answer, or after the start, so one run straight after another keeps to the limit too.
 - The controller's waits are honored however long or many they are, even with a 2xx. A 429 that names none waits for one `--per`. If an answer repeats `Retry-After`, or lists several values in one, the longest wait holds.
 - A wait until a date is the time from the answer's `Date` to that date, counted from the answer's arrival. Of several, the earliest `Date` counts. Without a readable one, this machine's clock decides.
-- A value in `Retry-After` or `Date` that can't be read is passed over, and the others still count. A date's own comma doesn't split a list. An answer whose headers break off or give an invalid length names no wait. A 503 that names none stops the run.
+- A value in `Retry-After` or `Date` that can't be read is passed over, and the others still count. A date's own comma doesn't split a list. An answer whose headers break off, give an invalid length or are too large for the HTTP client (about 256 KB) names no wait. A 503 that names none stops the run.
 - A failure to connect is tried again after 1, 2, 4 and 8 seconds, unless it can't pass by itself, as with a bad certificate. That count starts again once the controller has answered. A request times out after 10 seconds, and redirects aren't followed.
 - A new run starts again from the first batch.

@@ -55,7 +55,7 @@ It should move each axis at a steady rate from one waypoint to the next. Times c
 - Batches are posted in order. One is posted again only if it's known not to have been taken.
 - `send` exits with 0 only if each batch got a 2xx and wasn't seen to be cut off, with 1 or 2 only if nothing was sent, and with 3 only if the batch that it stopped at is known not to have been taken.
 - Every post waits for a turn of its own from the rate limiter. At the start and after each post, the limiter is paused for `--per` divided by `--requests`, and for any wait that was read from the answer.
-- Before `send` exits, it sleeps for any wait that was read, unless the limiter has given a turn since. Staying comes after the last request and after the outcome is printed, and doesn't change the exit code.
+- Before `send` exits with one of the codes 0 to 4, it sleeps for any wait that was read, unless the limiter has given a turn since. It stays only once the stream has ended and any failure has been reported, and that doesn't change the exit code.
 
 "Known not to have been taken" means that the request never left, or that the controller's status says so, as a 429 does. The proofs trust that status. They also trust a 2xx for a batch that reached the controller's machine, or that's 14 KB or less, since there's no telling whether the controller read it.
 
@@ -70,7 +70,7 @@ For each pair of waypoints, the program works out a bound on the error at every 
 **Only tested**
 - That the bound really covers the error, and that each waypoint points at the target from your site. No proof goes into the trigonometry. The argument for the bound is in src/interpolation.stet, and each of its terms has a test that needs it. Both commands are compared with a separate model of the sky from sites in every hemisphere. The plan is also compared with it on generated tracks and on passes through the zenith, and the angles with a textbook's example.
 - That gaps are shorter near the keyhole, and that stars and satellites aren't refused, however close they come to the zenith.
-- That all of a run's batches share one limiter, that requests really arrive no faster than the limit, that waits are read correctly and honored, and that a run with no wait left exits at once. Scripted controllers check this, and so does a real HTTP server.
+- That all of a run's batches share one limiter, that requests really arrive no faster than the limit, that waits are read correctly and honored, that the outcome shows before a stay, and that a run with no wait left exits at once. Scripted controllers check this, and so does a real HTTP server.
 - The timeout, trying again after a failure to connect, and not following redirects.
 - The values that are read from each row, the address and the JSON's field names, the text of what's printed, including the worst error, the batch that's named and the line about staying, and which error gets exit code 1, 2 or 4.
 
