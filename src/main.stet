@@ -1,5 +1,6 @@
-// keyhole plan TRACK --lat DEGREES --lon DEGREES
+// keyhole plan TRACK --lat DEGREES --lon DEGREES [LIMITS]
 // keyhole send TRACK --lat DEGREES --lon DEGREES --mount URL --batch-size N --requests N --per TIME
+//   [LIMITS]
 import cli
 import client
 import io
@@ -8,7 +9,9 @@ import settings
 import system
 import web
 import ./batches
+import ./fit
 import ./mount
+import ./mount_limits { Limits }
 import ./plan { Plan }
 import ./report
 import ./sky
@@ -24,6 +27,7 @@ claim never uses mount.stream except [send_plan]
 data Options {
   latitude: sky.Latitude,    // the site's latitude, with north positive
   longitude: sky.Longitude,  // the site's longitude, with east positive
+  limits: Limits,
   command: Command,
 }
 
@@ -54,11 +58,11 @@ table exit_code(failure: Failure) -> u8 {
   :perhaps_taken(_) => 4
 }
 
-fn read_plan(file: Path, site: sky.Site) -> Plan {
-  // The plan is the one that was chosen for the file's track and this site, with nothing changed.
+fn read_plan(file: Path, site: sky.Site, limits: Limits) -> Plan {
+  // The plan is the one for the file's track, this site and these limits, with nothing changed.
   claim if succeeds {
     any io.read_text(path, _) returned text {
-      path == file and result == plan.choose(sky.Pass.new(track.parse(text), site))
+      path == file and result == fit.plan_within(sky.Pass.new(track.parse(text), site), limits)
     }
   }
 
@@ -66,7 +70,7 @@ fn read_plan(file: Path, site: sky.Site) -> Plan {
     fail Failure.bad_input("can't use the track: {e}")
   }
 
-  plan.choose(pass) catch e { fail Failure.cannot_follow("{e}") }
+  fit.plan_within(pass, limits) catch e { fail Failure.cannot_follow("{e}") }
 }
 
 fn print_plan(chosen: Plan) {
@@ -119,17 +123,18 @@ fn controller_address(controller: Controller) -> web.Site {
   web.site(url) catch e { fail Failure.bad_input("--mount: {e}") }
 }
 
-// The plan was read for the track and the site that the observer gave.
+// The plan was read for the track, the site and the limits that the observer gave.
 spec fn is_plan_for(options: Options, chosen: Plan) -> Bool {
   file = match options.command {
     :plan(named) | :send(named, _) => named
   }
 
-  any read_plan(path, site) returned planned {
+  any read_plan(path, site, limits) returned planned {
     planned == chosen
       and path == file.path()
       and site.latitude == options.latitude
       and site.longitude == options.longitude
+      and limits == options.limits
   }
 }
 
@@ -147,10 +152,10 @@ fn run(options: Options, edit last_wait: Duration) {
 
   site = sky.Site { latitude: options.latitude, longitude: options.longitude }
   match options.command {
-    :plan(file) => print_plan(read_plan(file.path(), site))
+    :plan(file) => print_plan(read_plan(file.path(), site, options.limits))
     :send(file, controller) => {
       address = controller_address(controller)
-      send_plan(read_plan(file.path(), site), controller, address, edit last_wait)
+      send_plan(read_plan(file.path(), site, options.limits), controller, address, edit last_wait)
     }
   }
 }

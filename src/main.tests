@@ -176,6 +176,83 @@ test "a missing file or a site that's off the Earth is refused" {
   })
 }
 
+// ## The mount's limits
+
+const one_second = "2027-07-15T01:00:00Z,279.5,38.8\n2027-07-15T01:00:01Z,280.2,39.3\n"
+
+// This goes from an azimuth of 0.160851 to -0.171317.
+const through_north = "2027-07-15T04:14:00Z,279.47,70\n2027-07-15T04:16:00Z,279.47,70\n"
+
+// Saves a track, and returns the arguments that name it and a site in Washington.
+fn from_washington(rows: Str) -> Text {
+  write_file("t.csv", "time,ra_deg,dec_deg\n{rows}")
+  "t.csv --lat 38.92 --lon -77.07"
+}
+
+test "a plan that just reaches every limit is left as it is" {
+  rates = "--max-az-rate 1.0262 --max-alt-rate 0.382658"
+  travel = "--min-az 73.219397 --max-az 74.245597 --min-alt 52.009398 --max-alt 52.392056"
+  with_tool(() => {
+    command = "plan {from_washington(one_second)}"
+    outcome = run_command("{command} {rates} {travel}")
+    expect outcome == run_command(command) and outcome.exit_code == 0
+    expect outcome.stdout.lines()[1..] == [
+      "2027-07-15T01:00:00.000Z,74.245597,52.392056",
+      "2027-07-15T01:00:01.000Z,73.219397,52.009398",
+    ]
+  })
+}
+
+test "a plan that's a millionth past a limit is refused, with what it needs and when" {
+  (limits, second, need) = each(
+    ("--max-az-rate 1.026199", 0, "--max-az-rate 1.026200"),
+    ("--max-alt-rate 0.382657 --min-alt 60", 0, "--max-alt-rate 0.382658"),
+    ("--min-alt 52.009399", 1, "--min-alt 52.009398"),
+    ("--max-alt 52.392055", 0, "--max-alt 52.392056"),
+    ("--min-az 73.219398 --max-az 360", 1, "--min-az 73.219397"),
+    ("--min-az 0 --max-az 74.245596", 0, "--max-az 74.245597"),
+  )
+  with_tool(() => {
+    expect run_command("plan {from_washington(one_second)} {limits}") == CommandResult {
+      exit_code: 1,
+      stderr: "keyhole: the track doesn't fit the mount: at 2027-07-15T01:00:0{second}.000Z it needs {need}\n",
+    }
+  })
+}
+
+test "a limit has to make sense" {
+  limits = each(
+    "--max-az-rate 0",
+    "--max-alt-rate -1",
+    "--max-az-rate 1.0000001",
+    "--max-az-rate nan",
+    "--max-alt-rate inf",
+    "--min-az -720.000001",
+    "--max-az 720.000001",
+    "--min-az 10 --max-az 10",
+    "--min-az 10 --max-az -10",
+    "--min-alt -90.000001",
+    "--max-alt 180.000001",
+    "--min-alt 90",
+    "--max-alt -90",
+    "--min-alt 20 --max-alt 10",
+  )
+  with_tool(() => {
+    outcome = run_command("plan {from_washington(through_north)} {limits}")
+    expect outcome.exit_code == 2 and outcome.stdout == ""
+    expect outcome.stderr.contains(limits.cut(' ').0)
+  })
+}
+
+test "the widest limits are allowed" {
+  rates = "--max-az-rate 9000000000000 --max-alt-rate 9000000000000"
+  with_tool(() => {
+    expect run_command(
+      "{plan_overhead} {rates} --min-az -720 --max-az 720 --min-alt -90 --max-alt 180"
+    ) == run_command(plan_overhead)
+  })
+}
+
 // ## Sending
 
 // A controller that takes `send_command`'s limits, and has room for `capacity` waypoints.
@@ -272,6 +349,16 @@ test "nothing is sent or printed for a track that's refused" {
     expect outcome.exit_code == exit_code
       and outcome.stdout == ""
       and outcome.stderr.contains(reason)
+    expect Peers.request_times.is_empty()
+  })
+}
+
+test "nothing is sent for a track that doesn't fit the mount" {
+  with_tool(() => {
+    limits = "--min-az 0 --max-az 360"
+    outcome = run_command("send {from_washington(through_north)} {controller_arguments()} {limits}")
+    expect outcome.exit_code == 1 and outcome.stdout == ""
+    expect outcome.stderr.ends_with("04:16:00.000Z it needs --min-az -0.171317\n")
     expect Peers.request_times.is_empty()
   })
 }

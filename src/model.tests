@@ -1,6 +1,7 @@
 // A plain model of the sky, from the textbook's spherical trigonometry, and passes to try on it.
 // It calls none of the program's geometry, so that one slip can't change both.
 import ./interpolation { Waypoint }
+import ./mount_limits { Limits }
 import ./sky
 import ./track
 
@@ -108,6 +109,29 @@ pub fn Scene.expect_followed(self, waypoints: [Waypoint], reported_error: F64) {
 
   expect real <= reported_error <= real + 0.002
   expect real < 0.1
+}
+
+// Whether waypoints keep a mount's limits, by exact arithmetic on millionths of a degree.
+pub fn keeps(limits: Limits, waypoints: [Waypoint]) -> Bool {
+  for i, to in waypoints {
+    if not (limits.min_alt <= to.altitude_deg <= limits.max_alt) { return false }
+    if limits.min_az is some(lowest) and to.azimuth_deg < lowest { return false }
+    if limits.max_az is some(highest) and to.azimuth_deg > highest { return false }
+    if i == 0 { continue }
+
+    from = waypoints[i - 1]
+    for (limit, turn) in [
+      (limits.max_az_rate, to.azimuth_deg - from.azimuth_deg),
+      (limits.max_alt_rate, to.altitude_deg - from.altitude_deg),
+    ] {
+      rate = limit else continue
+      if i128(turn.units.abs()) * 1000 > i128(rate.units) * i128(to.time_ms - from.time_ms) {
+        return false
+      }
+    }
+  }
+
+  true
 }
 
 // At noon on 2000-01-01, this right ascension is on the meridian of Greenwich.

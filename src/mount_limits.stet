@@ -1,0 +1,122 @@
+// What the mount's axes can do, and whether a list of waypoints asks for more.
+import cli
+import ./interpolation { Degrees, Waypoint }
+import ./track { UnixMs }
+
+// In degrees a second.
+pub type Rate = Degrees where it > 0, "must be over 0"
+pub type Azimuth = Degrees where -720 <= it <= 720, "must be -720 to 720 degrees"
+pub type Altitude = Degrees where -90 <= it <= 180, "must be -90 to 180 degrees"
+
+pub data Limits {
+  max_az_rate: Rate? = none,   // the most degrees a second that the azimuth can turn
+  max_alt_rate: Rate? = none,  // the most degrees a second that the altitude can turn
+  min_az: Azimuth? = none,     // the lowest azimuth that the cables allow
+  max_az: Azimuth? = none,     // the highest azimuth that the cables allow
+  min_alt: Altitude = -90,     // the lowest that the altitude axis goes
+  max_alt: Altitude = 90,      // the highest that the altitude axis goes
+}
+  where is_in_order(min_az, max_az), "--min-az must be below --max-az",
+    min_alt < max_alt, "--min-alt must be below --max-alt"
+
+fn is_in_order(lowest: Azimuth?, highest: Azimuth?) -> Bool {
+  if lowest is some(low) and highest is some(high) { low < high } else { true }
+}
+
+pub Limits is cli.Cli {
+  max_az_rate as "--max-az-rate RATE",
+  max_alt_rate as "--max-alt-rate RATE",
+  min_az as "--min-az DEGREES",
+  max_az as "--max-az DEGREES",
+  min_alt as "--min-alt DEGREES",
+  max_alt as "--max-alt DEGREES"
+}
+
+// The limits, in the order that they're judged.
+pub table Kind | option: LogLine  | is_minimum: Bool {
+  max_az_rate  | "--max-az-rate"  | false
+  max_alt_rate | "--max-alt-rate" | false
+  min_alt      | "--min-alt"      | true
+  max_alt      | "--max-alt"      | false
+  min_az       | "--min-az"       | true
+  max_az       | "--max-az"       | false
+}
+
+fn Limits.value(self, kind: Kind) -> Degrees? {
+  match kind {
+    :max_az_rate => @max_az_rate
+    :max_alt_rate => @max_alt_rate
+    :min_alt => @min_alt
+    :max_alt => @max_alt
+    :min_az => @min_az
+    :max_az => @max_az
+  }
+}
+
+fn Kind.is_past(self, value: Degrees, limit: Degrees) -> Bool {
+  if @is_minimum { value < limit } else { value > limit }
+}
+
+// Rounding up keeps the comparison with a limit exact, since a limit has no more decimal places.
+fn rate_of(turn: Degrees, gap_ms: Int) -> Degrees {
+  require gap_ms >= 1
+
+  (turn.abs() * 1000).div(gap_ms, :ceiling)
+}
+
+// What waypoint `i` asks of a limit. For a rate, that's the move that starts there.
+fn Kind.asked_at(self, waypoints: [Waypoint], i: Int) -> Degrees {
+  from = waypoints[i]
+  match self {
+    :min_alt | :max_alt => from.altitude_deg
+    :min_az | :max_az => from.azimuth_deg
+    :max_az_rate | :max_alt_rate => {
+      to = waypoints.get(i + 1) else return 0
+      turn = if self is :max_az_rate {
+        to.azimuth_deg - from.azimuth_deg
+      } else {
+        to.altitude_deg - from.altitude_deg
+      }
+
+      rate_of(turn, to.time_ms - from.time_ms)
+    }
+  }
+}
+
+// The most that a plan asks of one limit, and when it first does.
+pub data Need { kind: Kind, value: Degrees, time_ms: UnixMs }
+
+pub Need is Shown {
+  fn text(self) -> LogLine {
+    at = Moment.from_ms(@time_ms)
+    need: LogLine = "the track doesn't fit the mount: at {at} it needs {@kind.option} {@value}"
+    if @kind is :min_az | :max_az and Azimuth.of(@value) is none {
+      return "{need}, which is out of range, so that option would have to be left out"
+    }
+
+    need
+  }
+}
+
+pub fn Kind.need(self, waypoints: [Waypoint]) -> Need {
+  var most = Need { kind: self, value: @asked_at(waypoints, 0), time_ms: waypoints[0].time_ms }
+  for i in 1..waypoints.size {
+    value = @asked_at(waypoints, i)
+    if @is_past(value, most.value) {
+      most = Need { kind: self, value, time_ms: waypoints[i].time_ms }
+    }
+  }
+
+  most
+}
+
+fn Limits.is_broken(self, kind: Kind, waypoints: [Waypoint]) -> Bool {
+  @value(kind) is some(limit) and kind.is_past(kind.need(waypoints).value, limit)
+}
+
+// The first limit that's in the way of these waypoints, if any is. Each axis moves steadily between
+// two of them, so it goes no further than they do.
+pub fn Limits.obstacle(self, waypoints: [Waypoint]) -> Need? {
+  kind = try Kind.all.first_where(kind => @is_broken(kind, waypoints))
+  kind.need(waypoints)
+}
