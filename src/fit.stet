@@ -1,11 +1,45 @@
 // Fits a pass's plan to what the mount can do.
-import ./mount_limits { Limits }
+import ./interpolation { Degrees, Waypoint }
+import ./mount_limits { Kind, Limits }
 import ./plan { Plan }
 import ./sky { Pass }
 
-// If nothing fits, it fails with what the plan needs.
+const whole_turn: Degrees = 360
+
+fn turned(waypoints: [Waypoint], turns: Int) -> List<Waypoint> {
+  waypoints.map(waypoint => {
+    Waypoint { ..waypoint, azimuth_deg: waypoint.azimuth_deg + whole_turn * turns }
+  })
+}
+
+// Of the numbers of turns that keep the azimuth within its limits, this is the one that starts
+// nearest 180. If there are none, it's one that doesn't fit.
+fn best_turns(waypoints: [Waypoint], limits: Limits) -> Int {
+  // This starts from 0 up to just under 360, so a tie goes to the lower.
+  var turns = -waypoints[0].azimuth_deg.units.floor_div(whole_turn.units)
+  if limits.min_az is some(limit) {
+    shortfall = limit - Kind.min_az.need(waypoints).value
+    turns = max(turns, shortfall.units.ceil_div(whole_turn.units))
+  }
+
+  if limits.max_az is some(limit) {
+    room = limit - Kind.max_az.need(waypoints).value
+    turns = min(turns, room.units.floor_div(whole_turn.units))
+  }
+
+  turns
+}
+
+// None if no number of turns makes these waypoints fit.
+fn unwound(waypoints: [Waypoint], limits: Limits) -> List<Waypoint>? {
+  best = turned(waypoints, best_turns(waypoints, limits))
+  if limits.obstacle(best) is none { best } else { none }
+}
+
+// If nothing fits, it fails with what the plan needs before any unwinding.
 pub fn plan_within(pass: Pass, limits: Limits) -> Plan {
   plain = plan.choose(pass)
-  if limits.obstacle(plain.waypoints) is some(need) { fail need }
-  plain
+  need = limits.obstacle(plain.waypoints) else return plain
+  waypoints = unwound(plain.waypoints, limits) else fail need
+  Plan { ..plain, waypoints }
 }

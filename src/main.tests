@@ -220,6 +220,30 @@ test "a plan that's a millionth past a limit is refused, with what it needs and 
   })
 }
 
+test "the cables are unwound by whole turns, and the summary stays the same" {
+  (rows, limits, first, last) = each(
+    (
+      through_north,
+      "--min-az 0 --max-az 450",
+      "2027-07-15T04:14:00.000Z,360.160851,58.919735",
+      "2027-07-15T04:16:00.000Z,359.828683,58.919699",
+    ),
+    (
+      "2027-07-15T04:16:00Z,279.47,70\n2027-07-15T04:18:00Z,279.47,70\n",
+      "--min-az -720 --max-az 180 --max-alt 180",
+      "2027-07-15T04:16:00.000Z,-0.171317,58.919699",
+      "2027-07-15T04:18:00.000Z,-0.503444,58.917402",
+    ),
+  )
+  with_tool(() => {
+    command = "plan {from_washington(rows)}"
+    expect run_command("{command} {limits}") == CommandResult {
+      stdout: "time,azimuth_deg,altitude_deg\n{first}\n{last}\n",
+      stderr: run_command(command).stderr,
+    }
+  })
+}
+
 test "a limit has to make sense" {
   limits = each(
     "--max-az-rate 0",
