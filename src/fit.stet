@@ -12,6 +12,15 @@ fn turned(waypoints: [Waypoint], turns: Int) -> List<Waypoint> {
   })
 }
 
+// The same directions on the sky, reached over the top.
+fn flipped(waypoints: [Waypoint]) -> List<Waypoint> {
+  waypoints.map(waypoint => Waypoint {
+    time_ms: waypoint.time_ms,
+    azimuth_deg: waypoint.azimuth_deg + 180,
+    altitude_deg: 180 - waypoint.altitude_deg,
+  })
+}
+
 // Of the numbers of turns that keep the azimuth within its limits, this is the one that starts
 // nearest 180. If there are none, it's one that doesn't fit.
 fn best_turns(waypoints: [Waypoint], limits: Limits) -> Int {
@@ -36,10 +45,12 @@ fn unwound(waypoints: [Waypoint], limits: Limits) -> List<Waypoint>? {
   if limits.obstacle(best) is none { best } else { none }
 }
 
-// If nothing fits, it fails with what the plan needs before any unwinding.
+// If nothing fits, it fails with what the upright plan needs before any unwinding.
 pub fn plan_within(pass: Pass, limits: Limits) -> Plan {
   plain = plan.choose(pass)
   need = limits.obstacle(plain.waypoints) else return plain
-  waypoints = unwound(plain.waypoints, limits) else fail need
-  Plan { ..plain, waypoints }
+  if unwound(plain.waypoints, limits) is some(waypoints) { return Plan { ..plain, waypoints } }
+
+  waypoints = unwound(flipped(plain.waypoints), limits) else fail need
+  Plan { ..plain, waypoints, is_flipped: true }
 }

@@ -32,41 +32,80 @@ test "a plan that fits as it is stays at 360, though 0 is as near to 180" {
   expect fitted == plan.choose(scene.pass()) and fitted.waypoints[0].azimuth_deg == 360
 }
 
-// The ticket's rule, by trying every number of turns that could matter.
+test "a plan is flipped if the altitude alone needs it" {
+  scene = model.star(5.0)
+  fitted = plan_within(scene.pass(), Limits { min_alt: 90, max_alt: 180 })
+  expect fitted.is_flipped and fitted.waypoints.all(waypoint => waypoint.altitude_deg > 90)
+  for i in 1..fitted.waypoints.size {
+    real = scene.worst_error(fitted.waypoints[i - 1], fitted.waypoints[i], 101)
+    expect real <= F64(fitted.worst_error) <= 0.09
+  }
+}
+
+test "a refusal is about the upright plan, whatever stops the flipped one" {
+  pass = model.star(5.0).pass()
+  expect plan_within(pass, Limits { min_az: 0, max_az: 360, max_alt: 95 }) fails Need {
+    kind: :min_az,
+    ..,
+  }
+
+  expect plan_within(pass, Limits { min_az: 0, max_az: 90, min_alt: 90, max_alt: 180 }) fails Need {
+    kind: :min_alt,
+    ..,
+  }
+}
+
+// The rule for unwinding and flipping, by trying every number of turns that could matter.
 fn slowly_fitted(plain: Plan, limits: Limits) -> Plan? {
   if model.keeps(limits, plain.waypoints) { return plain }
 
-  var fitting = List<List<Waypoint>>()
-  for turns in -9..=9 {
-    waypoints = plain.waypoints.map(waypoint => {
-      Waypoint { ..waypoint, azimuth_deg: waypoint.azimuth_deg + Degrees(360 * turns) }
-    })
+  for is_flipped in [false, true] {
+    var fitting = List<List<Waypoint>>()
+    for turns in -9..=9 {
+      waypoints = plain.waypoints.map(waypoint => Waypoint {
+        time_ms: waypoint.time_ms,
+        azimuth_deg: waypoint.azimuth_deg + Degrees(360 * turns + if is_flipped { 180 } else { 0 }),
+        altitude_deg: if is_flipped { 180 - waypoint.altitude_deg } else { waypoint.altitude_deg },
+      })
 
-    if model.keeps(limits, waypoints) { fitting.push(waypoints) }
+      if model.keeps(limits, waypoints) { fitting.push(waypoints) }
+    }
+
+    nearest = fitting.min_by(waypoints => (waypoints[0].azimuth_deg.units - 180_000_000).abs())
+      else continue
+    return Plan { waypoints: nearest, worst_error: plain.worst_error, is_flipped }
   }
 
-  nearest = try fitting.min_by(waypoints => (waypoints[0].azimuth_deg.units - 180_000_000).abs())
-  Plan { ..plain, waypoints: nearest }
+  none
 }
 
-// Cables that allow `width` quarter turns, starting from `start` of them.
-data Cables { start: Quarters, width: Width, has_min: Bool, has_max: Bool }
+// A mount whose cables allow `width` quarter turns, starting from `start` of them.
+data Travel { start: Quarters, width: Width, has_min: Bool, has_max: Bool, tilt: Tilt }
 type Quarters = Int where -8 <= it <= 7
 type Width = Int where 1 <= it <= 6
 
-fn Cables.limits(self) -> Limits {
+table Tilt    | lowest: Degrees | highest: Degrees {
+  all_the_way | -90             | 180
+  upright     | -90             | 90
+  far_side    | 90              | 180
+  high        | 60              | 120
+}
+
+fn Travel.limits(self) -> Limits {
   Limits {
     min_az: if @has_min { Degrees(90 * @start) } else { none },
     max_az: if @has_max { Degrees(90 * min(@start + @width, 8)) } else { none },
+    min_alt: @tilt.lowest,
+    max_alt: @tilt.highest,
   }
 }
 
 test "any track is fitted as the slow rule would, or refused if that finds nothing" (
   recipe: model.Recipe,
-  cables: Cables,
+  travel: Travel,
 ) {
   pass = recipe.scene().pass()
-  limits = cables.limits()
+  limits = travel.limits()
   if slowly_fitted(plan.choose(pass), limits) is some(expected) {
     expect plan_within(pass, limits) == expected
   } else {

@@ -244,6 +244,38 @@ test "the cables are unwound by whole turns, and the summary stays the same" {
   })
 }
 
+const over_the_top = "Note: the mount goes over the top\n"
+
+test "a plan that can't fit upright goes over the top" {
+  with_tool(() => {
+    command = "plan {from_washington(through_north)}"
+    outcome = run_command("{command} --min-az 0 --max-az 360 --max-alt 180")
+    expect outcome.exit_code == 0 and outcome.stderr == run_command(command).stderr + over_the_top
+    expect outcome.stdout.lines()[1..] == [
+      "2027-07-15T04:14:00.000Z,180.160851,121.080265",
+      "2027-07-15T04:16:00.000Z,179.828683,121.080301",
+    ]
+  })
+}
+
+test "a plan that's flipped is unwound too" {
+  limits = "--max-az-rate 2 --max-alt-rate 2 --min-az -270 --max-az 270 --max-alt 180"
+  with_tool(() => {
+    outcome = run_command("plan vega.csv --lat 38.92 --lon -77.07 {limits}")
+    expect outcome.exit_code == 0 and outcome.stderr == vega_summary + over_the_top
+    expect outcome.stdout.lines()[1..] == [
+      "2027-07-15T03:00:00.000Z,-95.501689,104.607493",
+      "2027-07-15T04:00:04.480Z,-89.005496,92.908996",
+      "2027-07-15T04:12:01.280Z,-79.406541,90.585675",
+      "2027-07-15T04:14:33.856Z,-35.682691,90.135371",
+      "2027-07-15T04:16:12.160Z,65.554557,90.264824",
+      "2027-07-15T04:21:33.696Z,85.633357,91.291581",
+      "2027-07-15T04:48:11.136Z,91.645076,96.482316",
+      "2027-07-15T06:00:00.000Z,98.047710,110.429476",
+    ]
+  })
+}
+
 test "a limit has to make sense" {
   limits = each(
     "--max-az-rate 0",

@@ -7,7 +7,8 @@ import ./track { UnixMs }
 // of the Earth, which differs from mean sidereal time by UTC by up to 0.009 degrees.
 const aim: Degrees = 0.09
 
-pub data Plan { waypoints: List<Waypoint>, worst_error: Degrees }
+// A plan that's flipped goes over the top, with its altitudes beyond the zenith.
+pub data Plan { waypoints: List<Waypoint>, worst_error: Degrees, is_flipped: Bool = false }
 
 // Even waypoints that are a millisecond apart can't follow the target from this time.
 pub data TooFast { time_ms: UnixMs }

@@ -25,6 +25,7 @@ pub fn summary(chosen: Plan) -> Text {
     text.add("\nWarning: {below.with_noun("waypoint is", "waypoints are")} below the horizon")
   }
 
+  if chosen.is_flipped { text.add("\nNote: the mount goes over the top") }
   text
 }
 
