@@ -1,6 +1,7 @@
 // Fits a pass's plan to what the mount can do.
+import ./ease
 import ./interpolation { Degrees, Waypoint }
-import ./mount_limits { Kind, Limits }
+import ./mount_limits { Kind, Limits, Rate }
 import ./plan { Plan }
 import ./sky { Pass }
 
@@ -45,12 +46,25 @@ fn unwound(waypoints: [Waypoint], limits: Limits) -> List<Waypoint>? {
   if limits.obstacle(best) is none { best } else { none }
 }
 
+// The plain plan, unless its azimuth is too fast and can be eased. No other limit has a say, so
+// changing one to the value in a refusal doesn't change the plan that it's judged on.
+fn upright_plan(pass: Pass, plain: Plan, max_az_rate: Rate?) -> Plan {
+  rate = max_az_rate else return plain
+  if Kind.max_az_rate.need(plain.waypoints).value <= rate { return plain }
+  ease.plan_at(pass, rate) else plain
+}
+
 // If nothing fits, it fails with what the upright plan needs before any unwinding.
 pub fn plan_within(pass: Pass, limits: Limits) -> Plan {
   plain = plan.choose(pass)
-  need = limits.obstacle(plain.waypoints) else return plain
-  if unwound(plain.waypoints, limits) is some(waypoints) { return Plan { ..plain, waypoints } }
+  if limits.obstacle(plain.waypoints) is none { return plain }
 
-  waypoints = unwound(flipped(plain.waypoints), limits) else fail need
-  Plan { ..plain, waypoints, is_flipped: true }
+  upright = upright_plan(pass, plain, limits.max_az_rate)
+  if unwound(upright.waypoints, limits) is some(waypoints) { return Plan { ..upright, waypoints } }
+  if unwound(flipped(upright.waypoints), limits) is some(waypoints) {
+    return Plan { ..upright, waypoints, is_flipped: true }
+  }
+
+  need = limits.obstacle(upright.waypoints) else panic("with no obstacle, it fits with no turns")
+  fail need
 }

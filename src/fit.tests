@@ -36,10 +36,7 @@ test "a plan is flipped if the altitude alone needs it" {
   scene = model.star(5.0)
   fitted = plan_within(scene.pass(), Limits { min_alt: 90, max_alt: 180 })
   expect fitted.is_flipped and fitted.waypoints.all(waypoint => waypoint.altitude_deg > 90)
-  for i in 1..fitted.waypoints.size {
-    real = scene.worst_error(fitted.waypoints[i - 1], fitted.waypoints[i], 101)
-    expect real <= F64(fitted.worst_error) <= 0.09
-  }
+  scene.expect_in_view(fitted.waypoints, F64(fitted.worst_error))
 }
 
 test "a refusal is about the upright plan, whatever stops the flipped one" {
@@ -110,5 +107,86 @@ test "any track is fitted as the slow rule would, or refused if that finds nothi
     expect plan_within(pass, limits) == expected
   } else {
     expect plan_within(pass, limits) fails Need { .. }
+  }
+}
+
+// ## With rates
+
+fn checked_fit(scene: model.Scene, limits: Limits) -> Plan {
+  fitted = plan_within(scene.pass(), limits)
+  expect model.keeps(limits, fitted.waypoints) and fitted.worst_error <= 0.09
+  scene.expect_in_view(fitted.waypoints, F64(fitted.worst_error))
+  fitted
+}
+
+test "an eased plan is unwound or flipped like any other" {
+  scene = model.star(0.01)
+  limits = Limits { max_az_rate: 2, max_alt_rate: 2, min_az: 0, max_alt: 180 }
+  expect not model.keeps(Limits { max_az_rate: 2 }, plan.choose(scene.pass()).waypoints)
+
+  upright = checked_fit(scene, Limits { ..limits, max_az: 450 })
+  expect not upright.is_flipped and upright.waypoints[0].azimuth_deg > 360
+  expect checked_fit(scene, Limits { ..limits, max_az: 360 }).is_flipped
+}
+
+test "a plan that's slow enough isn't eased, even if it has to be unwound" {
+  pass = model.star(0.01).pass()
+  plain = plan.choose(pass)
+  max_az_rate = Kind.max_az_rate.need(plain.waypoints).value
+  expect plan_within(pass, Limits { max_az_rate, min_az: 0 }).waypoints
+    == turned(plain.waypoints, 1)
+}
+
+test "a rate that easing would keep isn't blamed for a refusal" {
+  pass = model.star(0.0).pass()
+  expect plan_within(pass, Limits { max_az_rate: 2, max_alt_rate: 0.001 }) fails Need {
+    kind: :max_alt_rate,
+    ..,
+  }
+
+  expect plan_within(pass, Limits { max_az_rate: 2, min_alt: 85 }) fails Need { kind: :min_alt, .. }
+  expect plan_within(pass, Limits { max_az_rate: 1, min_alt: 85 }) fails Need {
+    kind: :max_az_rate,
+    ..,
+  }
+}
+
+// The limits with the value that a refusal gave, or without the option if that's out of range.
+fn relaxed(limits: Limits, need: Need) -> Limits {
+  match need.kind {
+    :max_az_rate => Limits { ..limits, max_az_rate: need.value }
+    :max_alt_rate => Limits { ..limits, max_alt_rate: need.value }
+    :min_alt => Limits { ..limits, min_alt: need.value }
+    :max_alt => Limits { ..limits, max_alt: need.value }
+    :min_az => Limits { ..limits, min_az: mount_limits.Azimuth.of(need.value) }
+    :max_az => Limits { ..limits, max_az: mount_limits.Azimuth.of(need.value) }
+  }
+}
+
+table Speed | rate: Rate {
+  brisk     | 2
+  slow      | 0.05
+  crawling  | 0.000_001
+  fast      | 30
+}
+
+test "taking each refusal's advice leads to a plan, and no option is named twice" (
+  recipe: model.Recipe,
+  travel: Travel,
+  azimuth: Speed,
+  altitude: Speed,
+) {
+  scene = recipe.scene()
+  var limits = Limits { ..travel.limits(), max_az_rate: azimuth.rate, max_alt_rate: altitude.rate }
+  var named = List<Kind>()
+  loop {
+    _ = checked_fit(scene, limits) catch Need(need) {
+      expect named.all(kind => Int(kind) < Int(need.kind))
+      named.push(need.kind)
+      limits = relaxed(limits, need)
+      continue
+    }
+
+    return
   }
 }

@@ -409,6 +409,24 @@ test "nothing is sent or printed for a track that's refused" {
   })
 }
 
+test "the controller gets the plan that's printed when it's eased and flipped" {
+  scene = model.star(0.01)
+  limits = "--max-az-rate 2 --max-alt-rate 2 --min-az 0 --max-az 360 --max-alt 180"
+  with_tool(() => {
+    planned = run_command("plan {scene_arguments(scene)} {limits}")
+    expect planned.stderr.ends_with("rate: 2.000 degrees a second\n{over_the_top}")
+
+    sent = run_command("send {scene_arguments(scene)} {controller_arguments()} {limits}")
+    expect sent.exit_code == 0 and sent.stdout.starts_with(planned.stderr)
+    expect Peers.waypoints == printed_waypoints(planned.stdout)
+    scene.expect_in_view(Peers.waypoints, printed_error(sent.stdout))
+    expect model.keeps(
+      Limits { max_az_rate: 2, max_alt_rate: 2, min_az: 0, max_az: 360, max_alt: 180 },
+      Peers.waypoints,
+    )
+  })
+}
+
 test "nothing is sent for a track that doesn't fit the mount" {
   with_tool(() => {
     limits = "--min-az 0 --max-az 360"

@@ -88,17 +88,27 @@ pub fn Scene.worst_error(self, from: Waypoint, to: Waypoint, steps: Int) -> F64 
   worst
 }
 
-// Checks waypoints, and the worst error that was reported with them, against the model.
-pub fn Scene.expect_followed(self, waypoints: [Waypoint], reported_error: F64) {
-  expect waypoints[0].time_ms == @points[0].time_ms
-  expect waypoints[waypoints.size - 1].time_ms == @points[@points.size - 1].time_ms
-  expect 0 <= waypoints[0].azimuth_deg <= 360
+fn Scene.is_on_target(self, waypoint: Waypoint) -> Bool {
+  mount = sky.Angles { azimuth: F64(waypoint.azimuth_deg), altitude: F64(waypoint.altitude_deg) }
+  separation(mount, @target_at(waypoint.time_ms)) < 0.000_001
+}
 
+// Checks the waypoints of a plan with no limits, and its reported error, against the model.
+pub fn Scene.expect_followed(self, waypoints: [Waypoint], reported_error: F64) {
+  expect 0 <= waypoints[0].azimuth_deg <= 360
   for waypoint in waypoints {
-    mount = sky.Angles { azimuth: F64(waypoint.azimuth_deg), altitude: F64(waypoint.altitude_deg) }
-    expect separation(mount, @target_at(waypoint.time_ms)) < 0.000_001
+    expect @is_on_target(waypoint)
     expect -90 <= waypoint.altitude_deg <= 90
   }
+
+  @expect_in_view(waypoints, reported_error)
+}
+
+// The part of that check which holds however a plan was fitted.
+pub fn Scene.expect_in_view(self, waypoints: [Waypoint], reported_error: F64) {
+  expect waypoints[0].time_ms == @points[0].time_ms
+  expect waypoints[waypoints.size - 1].time_ms == @points[@points.size - 1].time_ms
+  expect @is_on_target(waypoints[0]) and @is_on_target(waypoints[waypoints.size - 1])
 
   var real = 0.0
   for i in 1..waypoints.size {

@@ -64,22 +64,22 @@ fn rate_of(turn: Degrees, gap_ms: Int) -> Degrees {
   (turn.abs() * 1000).div(gap_ms, :ceiling)
 }
 
+pub fn azimuth_rate(from: Waypoint, to: Waypoint) -> Degrees {
+  rate_of(to.azimuth_deg - from.azimuth_deg, to.time_ms - from.time_ms)
+}
+
+fn altitude_rate(from: Waypoint, to: Waypoint) -> Degrees {
+  rate_of(to.altitude_deg - from.altitude_deg, to.time_ms - from.time_ms)
+}
+
 // What waypoint `i` asks of a limit. For a rate, that's the move that starts there.
 fn Kind.asked_at(self, waypoints: [Waypoint], i: Int) -> Degrees {
-  from = waypoints[i]
   match self {
-    :min_alt | :max_alt => from.altitude_deg
-    :min_az | :max_az => from.azimuth_deg
-    :max_az_rate | :max_alt_rate => {
-      to = waypoints.get(i + 1) else return 0
-      turn = if self is :max_az_rate {
-        to.azimuth_deg - from.azimuth_deg
-      } else {
-        to.altitude_deg - from.altitude_deg
-      }
-
-      rate_of(turn, to.time_ms - from.time_ms)
-    }
+    :max_az_rate | :max_alt_rate if i == waypoints.size - 1 => 0
+    :max_az_rate => azimuth_rate(waypoints[i], waypoints[i + 1])
+    :max_alt_rate => altitude_rate(waypoints[i], waypoints[i + 1])
+    :min_alt | :max_alt => waypoints[i].altitude_deg
+    :min_az | :max_az => waypoints[i].azimuth_deg
   }
 }
 

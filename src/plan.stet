@@ -25,12 +25,12 @@ fn is_within_aim(pass: Pass, from: Waypoint, gap_ms: Int) -> Bool {
 
 // Proposes the gap after `from`, by doubling it until it misses the aim and then narrowing in. So
 // gaps are long where the axes turn steadily, and short where the azimuth swings.
-fn next_gap_ms(pass: Pass, from: Waypoint) -> Int {
-  require from.time_ms < pass.end_ms
-  claim 1 <= result <= pass.end_ms - from.time_ms
+fn next_gap_ms(pass: Pass, from: Waypoint, until_ms: UnixMs) -> Int {
+  require from.time_ms < until_ms
+  claim 1 <= result <= until_ms - from.time_ms
   claim result == 1 or is_within_aim(pass, from, result)
 
-  left_ms = pass.end_ms - from.time_ms
+  left_ms = until_ms - from.time_ms
   var good = 1, too_long = 1
   while good == too_long and good < left_ms {
     invariant 1 <= good <= too_long <= left_ms
@@ -48,6 +48,11 @@ fn next_gap_ms(pass: Pass, from: Waypoint) -> Int {
   }
 
   good
+}
+
+// The waypoint on the target that comes after `from`, and no later than `until_ms`.
+pub fn next_waypoint(pass: Pass, from: Waypoint, until_ms: UnixMs) -> Waypoint {
+  waypoint_at(pass, from.time_ms + next_gap_ms(pass, from, until_ms), from.azimuth_deg)
 }
 
 spec fn is_sound_move(pass: Pass, from: Waypoint, to: Waypoint, worst_error: Degrees) -> Bool {
@@ -121,7 +126,7 @@ pub fn choose(pass: Pass) -> Plan {
       is_sound_move(pass, waypoints[i - 1], waypoints[i], worst_error)
     }
 
-    to = waypoint_at(pass, from.time_ms + next_gap_ms(pass, from), from.azimuth_deg)
+    to = next_waypoint(pass, from, pass.end_ms)
     error = error_bound(pass, from, to)
     if error > aim { fail TooFast { time_ms: from.time_ms } }
 
@@ -129,6 +134,17 @@ pub fn choose(pass: Pass) -> Plan {
     waypoints.push(to)
     spec near = from.azimuth_deg
     from = to
+  }
+
+  Plan { waypoints, worst_error }
+}
+
+// The plan through waypoints that may lie off the target, or none if a move misses the aim.
+pub fn through(pass: Pass, take waypoints: List<Waypoint>) -> Plan? {
+  var worst_error: Degrees = 0
+  for i in 1..waypoints.size {
+    worst_error = max(worst_error, error_bound(pass, waypoints[i - 1], waypoints[i]))
+    if worst_error > aim { return none }
   }
 
   Plan { waypoints, worst_error }

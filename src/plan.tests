@@ -103,3 +103,12 @@ test "a move of one millisecond that would use that room is refused" {
   scene = across_zenith_in_one_ms(each(0.090_1, 0.098, 0.101))
   expect choose(scene.pass()) fails TooFast { time_ms: noon_ms }
 }
+
+test "a waypoint that's off the target counts in the error, up to the aim" {
+  pass = model.scene([point(0, meridian, 10.0), point(2, meridian, 10.0)]).pass()
+  var waypoints: List<Waypoint> = [0, 1, 2].map(ms => waypoint_at(pass, noon_ms + ms, 180))
+  waypoints[1].altitude_deg += 0.089
+  expect through(pass, waypoints) is some(plan) and 0.089 <= plan.worst_error <= 0.09
+  waypoints[1].altitude_deg += 0.001_001
+  expect through(pass, waypoints) is none
+}

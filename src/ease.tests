@@ -1,0 +1,72 @@
+import random
+import ./model { meridian, point }
+import ./mount_limits { Limits }
+
+// Eases a scene, and checks the plan against the model.
+fn checked_plan(scene: model.Scene, rate: Rate) -> Plan {
+  eased = plan_at(scene.pass(), rate) else panic("the scene is refused")
+  expect model.keeps(Limits { max_az_rate: rate, max_alt_rate: 2 }, eased.waypoints)
+  expect eased.worst_error <= 0.09
+  scene.expect_in_view(eased.waypoints, F64(eased.worst_error))
+  eased
+}
+
+// A star that passes `miss` degrees north of the zenith at noon.
+fn star_over(latitude: F64, miss: F64, times_ms: [Int]) -> model.Scene {
+  model.Scene {
+    points: times_ms.map(ms => point(ms, meridian, latitude + miss)),
+    site: sky.Site { latitude, longitude: 0.0 },
+  }
+}
+
+// About how long a star that's overhead takes to go half a degree.
+fn half_degree_ms(latitude: F64) -> Int {
+  (119_680.0 / latitude.to_radians().cos()).to_int() else panic("the site isn't at a pole")
+}
+
+// Stars move fastest over the equator, where one straight overhead has no side to pass on.
+test "a star is followed however near the zenith it passes" {
+  latitude = each(0.0, 40.0, -70.0)
+  miss = each(0.0, 1e-9, -0.000_1, 0.01, -0.03, 0.06, 0.09, -0.12)
+  span_ms = each(half_degree_ms(latitude), 3_600_000)
+  _ = checked_plan(star_over(latitude, miss, [-span_ms, span_ms]), each(2, 3.5))
+}
+
+// Where the moves fall around the zenith depends on when the track starts.
+test "a star is followed from any start, at any rate of 2 or more" (seed: u16) {
+  var rng = random.new(Int(seed))
+  for _ in 0..10 {
+    latitude = (rng.float() - 0.5) * 150.0
+    miss = (rng.float() - 0.5).powi(3)
+    before_ms = half_degree_ms(latitude) + rng.below(600_000)
+    after_ms = half_degree_ms(latitude) + rng.below(600_000)
+    rate = interpolation.Degrees.units(2_000_000 + rng.below(2) * rng.below(4_000_000))
+    _ = checked_plan(star_over(latitude, miss, [-before_ms, after_ms]), rate)
+  }
+}
+
+test "a star that never sets is followed through the zenith night after night" {
+  _ = checked_plan(star_over(46.0, each(0.0, -0.02), [-3_600_000, 10 * 86_400_000]), 2)
+}
+
+test "a star that's given by many rows is eased too" {
+  times_ms = List.filled_by(601, i => (i - 300) * 1000)
+  _ = checked_plan(star_over(0.0, 0.0, times_ms), 2)
+}
+
+test "the nadir is eased too" {
+  _ = checked_plan(
+    model.scene([-600_000, 600_000].map(ms => point(ms, meridian - 180.0, -40.0))),
+    2,
+  )
+}
+
+test "a swing that would lose the target is given up" {
+  expect plan_at(star_over(0.0, 0.0, [-600_000, 600_000]).pass(), 1.5) is none
+  expect plan_at(model.satellite(each(0.0, 1.0)).pass(), 2) is none
+}
+
+test "a swing that would run off an end of the track is given up" {
+  times_ms = each([-20_000, 600_000], [-600_000, 20_000])
+  expect plan_at(star_over(0.0, 0.0, times_ms).pass(), 2) is none
+}
