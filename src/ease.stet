@@ -45,6 +45,8 @@ fn is_slow_enough(pass: Pass, middle_ms: UnixMs, half_ms: Int, rate: Rate) -> Bo
 // Half the length of the shortest swing that keeps the rate, since that one strays least. It's none
 // if that would be over `room_ms`.
 fn half_swing_ms(pass: Pass, middle_ms: UnixMs, room_ms: Int, rate: Rate) -> Int? {
+  claim if result is some(half_ms) { 1 <= half_ms <= room_ms }
+
   if room_ms < 1 or not is_slow_enough(pass, middle_ms, room_ms, rate) { return none }
 
   var too_short = 0, good = room_ms
@@ -60,8 +62,18 @@ fn half_swing_ms(pass: Pass, middle_ms: UnixMs, room_ms: Int, rate: Rate) -> Int
   good
 }
 
+spec fn rises_from_start(pass: Pass, waypoints: [Waypoint]) -> Bool {
+  waypoints.size >= 1
+    and waypoints[0].time_ms == pass.start_ms
+    and (every i in 1..waypoints.size { waypoints[i - 1].time_ms < waypoints[i].time_ms })
+    and every waypoint in waypoints { pass.start_ms <= waypoint.time_ms <= pass.end_ms }
+}
+
 // Makes the waypoints end at that time, on the target, by taking back any that are later.
 fn end_at(pass: Pass, edit waypoints: List<Waypoint>, time_ms: UnixMs) {
+  proved require rises_from_start(pass, waypoints), pass.start_ms <= time_ms <= pass.end_ms
+  claim rises_from_start(pass, waypoints) and waypoints[waypoints.size - 1].time_ms == time_ms
+
   while waypoints[waypoints.size - 1].time_ms > time_ms { _ = waypoints.pop() }
   while waypoints[waypoints.size - 1].time_ms < time_ms {
     waypoints.push(plan.next_waypoint(pass, waypoints[waypoints.size - 1], time_ms))
@@ -71,9 +83,13 @@ fn end_at(pass: Pass, edit waypoints: List<Waypoint>, time_ms: UnixMs) {
 // Follows the target as `plan.choose` does, but puts a swing in place of each move that's too fast.
 // It's none if a swing would run into the one before it, or off an end of the track.
 fn propose(pass: Pass, rate: Rate) -> List<Waypoint>? {
+  claim if result is some(proposed) { plan.spans(pass, proposed) }
+
   var waypoints: List<Waypoint> = [waypoint_at(pass, pass.start_ms, near_azimuth: 180)]
   var last_swing_end_ms = pass.start_ms
   while waypoints[waypoints.size - 1].time_ms < pass.end_ms {
+    invariant rises_from_start(pass, waypoints) and pass.start_ms <= last_swing_end_ms
+
     from = waypoints[waypoints.size - 1]
     to = plan.next_waypoint(pass, from, pass.end_ms)
     if azimuth_rate(from, to) <= rate {
@@ -97,6 +113,10 @@ fn propose(pass: Pass, rate: Rate) -> List<Waypoint>? {
 
 // A plan whose azimuth keeps the rate, or none if the swings don't keep the target in view.
 pub fn plan_at(pass: Pass, rate: Rate) -> Plan? {
+  claim if result is some(eased) {
+    plan.is_sound(pass, eased) and mount_limits.is_enough(:max_az_rate, rate, eased.waypoints)
+  }
+
   waypoints = try propose(pass, rate)
   if mount_limits.Kind.max_az_rate.need(waypoints).value > rate { return none }
   plan.through(pass, waypoints)

@@ -1,13 +1,68 @@
 // Fits a pass's plan to what the mount can do.
 import ./ease
 import ./interpolation { Degrees, Waypoint }
-import ./mount_limits { Kind, Limits, Rate }
+import ./mount_limits { Kind, Limits, Need, Rate, is_in_travel, keeps, keeps_rates }
 import ./plan { Plan }
 import ./sky { Pass }
 
 const whole_turn: Degrees = 360
 
+// ## The rules, with angles in millionths of a degree
+
+spec fn azimuth_after(waypoint: Waypoint, is_flipped: Bool, turns: Int) -> Int {
+  waypoint.azimuth_deg.units + 360_000_000 * turns + if is_flipped { 180_000_000 } else { 0 }
+}
+
+spec fn altitude_after(waypoint: Waypoint, is_flipped: Bool) -> Int {
+  if is_flipped { 180_000_000 - waypoint.altitude_deg.units } else { waypoint.altitude_deg.units }
+}
+
+// Every waypoint was flipped or none was, and all got the same turns.
+spec fn is_moved(before: [Waypoint], after: [Waypoint], is_flipped: Bool, turns: Int) -> Bool {
+  after.size == before.size and every i in 0..before.size {
+    after[i].time_ms == before[i].time_ms
+      and after[i].azimuth_deg.units == azimuth_after(before[i], is_flipped, turns)
+      and after[i].altitude_deg.units == altitude_after(before[i], is_flipped)
+  }
+}
+
+// Neither turning nor flipping changes a rate.
+spec fn would_fit(limits: Limits, waypoints: [Waypoint], is_flipped: Bool, turns: Int) -> Bool {
+  keeps_rates(limits, waypoints) and every waypoint in waypoints {
+    is_in_travel(
+      limits,
+      azimuth_after(waypoint, is_flipped, turns),
+      altitude_after(waypoint, is_flipped),
+    )
+  }
+}
+
+// If any number of turns fits, this one does, and starts nearer 180 or is the lower of a tie.
+spec fn is_best(limits: Limits, waypoints: [Waypoint], is_flipped: Bool, turns: Int) -> Bool {
+  first = waypoints.first() else return false
+  every other: Int {
+    if would_fit(limits, waypoints, is_flipped, other) {
+      mine = azimuth_after(first, is_flipped, turns) - 180_000_000
+      theirs = azimuth_after(first, is_flipped, other) - 180_000_000
+      would_fit(limits, waypoints, is_flipped, turns)
+        and max(mine, -mine) <= max(theirs, -theirs)
+        and if mine == -theirs { turns <= other }
+    }
+  }
+}
+
+proof fn flipping_first_is_the_same(limits: Limits, upright: [Waypoint], over: [Waypoint]) {
+  require is_moved(upright, over, true, 0)
+  claim every turns: Int {
+    would_fit(limits, upright, true, turns) == would_fit(limits, over, false, turns)
+  }
+}
+
+// ## Fitting
+
 fn turned(waypoints: [Waypoint], turns: Int) -> List<Waypoint> {
+  claim is_moved(waypoints, result, false, turns)
+
   waypoints.map(waypoint => {
     Waypoint { ..waypoint, azimuth_deg: waypoint.azimuth_deg + whole_turn * turns }
   })
@@ -15,6 +70,8 @@ fn turned(waypoints: [Waypoint], turns: Int) -> List<Waypoint> {
 
 // The same directions on the sky, reached over the top.
 fn flipped(waypoints: [Waypoint]) -> List<Waypoint> {
+  claim is_moved(waypoints, result, true, 0)
+
   waypoints.map(waypoint => Waypoint {
     time_ms: waypoint.time_ms,
     azimuth_deg: waypoint.azimuth_deg + 180,
@@ -25,6 +82,8 @@ fn flipped(waypoints: [Waypoint]) -> List<Waypoint> {
 // Of the numbers of turns that keep the azimuth within its limits, this is the one that starts
 // nearest 180. If there are none, it's one that doesn't fit.
 fn best_turns(waypoints: [Waypoint], limits: Limits) -> Int {
+  claim is_best(limits, waypoints, false, result)
+
   // This starts from 0 up to just under 360, so a tie goes to the lower.
   var turns = -waypoints[0].azimuth_deg.units.floor_div(whole_turn.units)
   if limits.min_az is some(limit) {
@@ -42,6 +101,14 @@ fn best_turns(waypoints: [Waypoint], limits: Limits) -> Int {
 
 // None if no number of turns makes these waypoints fit.
 fn unwound(waypoints: [Waypoint], limits: Limits) -> List<Waypoint>? {
+  claim if result is some(best) {
+    keeps(limits, best) and is_moved(waypoints, best, false, best_turns(waypoints, limits))
+  }
+
+  claim if result is none {
+    every turns: Int { not would_fit(limits, waypoints, false, turns) }
+  }
+
   best = turned(waypoints, best_turns(waypoints, limits))
   if limits.obstacle(best) is none { best } else { none }
 }
@@ -49,6 +116,10 @@ fn unwound(waypoints: [Waypoint], limits: Limits) -> List<Waypoint>? {
 // The plain plan, unless its azimuth is too fast and can be eased. No other limit has a say, so
 // changing one to the value in a refusal doesn't change the plan that it's judged on.
 fn upright_plan(pass: Pass, plain: Plan, max_az_rate: Rate?) -> Plan {
+  claim result == plain or plan.is_sound(pass, result)
+  claim result == plain
+    or max_az_rate is some(rate) and not mount_limits.is_enough(:max_az_rate, rate, plain.waypoints)
+
   rate = max_az_rate else return plain
   if Kind.max_az_rate.need(plain.waypoints).value <= rate { return plain }
   ease.plan_at(pass, rate) else plain
@@ -56,12 +127,58 @@ fn upright_plan(pass: Pass, plain: Plan, max_az_rate: Rate?) -> Plan {
 
 // If nothing fits, it fails with what the upright plan needs before any unwinding.
 pub fn plan_within(pass: Pass, limits: Limits) -> Plan {
+  // The mount is never asked to go past a limit.
+  claim if succeeds { keeps(limits, result.waypoints) }
+
+  // The plain plan is used as it is if it can be, and a track is never refused if turning or
+  // flipping that plan would do.
+  claim every plan.choose(_) returned plain {
+    if keeps(limits, plain.waypoints) { succeeds and result == plain }
+  }
+
+  claim every plan.choose(_) returned plain {
+    every is_flipped: Bool, turns: Int {
+      if would_fit(limits, plain.waypoints, is_flipped, turns) { succeeds }
+    }
+  }
+
+  claim if fails plan.TooFast(_) { plan.choose failed _ }
+  claim before plan.choose(chosen_for) { identical(chosen_for, pass) }
+
+  // The result points where an upright plan that was checked does, at the same times.
+  claim if succeeds {
+    plain = plan.choose(pass)
+    upright = upright_plan(pass, plain, limits.max_az_rate)
+    plan.is_sound(pass, upright) and result.worst_error == upright.worst_error and any turns: Int {
+      is_moved(upright.waypoints, result.waypoints, result.is_flipped, turns)
+    }
+  }
+
+  // It's flipped only if no turns would fit that plan.
+  claim if succeeds and result.is_flipped {
+    upright = upright_plan(pass, plan.choose(pass), limits.max_az_rate)
+    every turns: Int { not would_fit(limits, upright.waypoints, false, turns) }
+  }
+
+  claim if fails Need(need) {
+    upright = upright_plan(pass, plan.choose(pass), limits.max_az_rate)
+    mount_limits.is_in_the_way(limits, need, upright.waypoints)
+  }
+
   plain = plan.choose(pass)
-  if limits.obstacle(plain.waypoints) is none { return plain }
+  if limits.obstacle(plain.waypoints) is none {
+    prove is_moved(plain.waypoints, plain.waypoints, false, 0)
+    return plain
+  }
 
   upright = upright_plan(pass, plain, limits.max_az_rate)
   if unwound(upright.waypoints, limits) is some(waypoints) { return Plan { ..upright, waypoints } }
-  if unwound(flipped(upright.waypoints), limits) is some(waypoints) {
+
+  over = flipped(upright.waypoints)
+  proof flipping_first_is_the_same(limits, upright.waypoints, over)
+  if unwound(over, limits) is some(waypoints) {
+    prove is_moved(upright.waypoints, waypoints, true, best_turns(over, limits))
+    prove is_best(limits, upright.waypoints, true, best_turns(over, limits))
     return Plan { ..upright, waypoints, is_flipped: true }
   }
 

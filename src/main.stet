@@ -146,6 +146,10 @@ fn run(options: Options, edit last_wait: Duration) {
       and identical(controller, given)
   }
 
+  // Nothing that's printed or sent goes past a limit that the observer gave.
+  claim before print_plan(chosen) { mount_limits.keeps(options.limits, chosen.waypoints) }
+  claim before send_plan(chosen, _, _, _) { mount_limits.keeps(options.limits, chosen.waypoints) }
+
   claim if succeeds {
     if options.command is :plan(_) { print_plan called } else { mount.stream returned _ }
   }

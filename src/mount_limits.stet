@@ -32,6 +32,80 @@ pub Limits is cli.Cli {
   max_alt as "--max-alt DEGREES"
 }
 
+// ## The rule, on the angles and times exactly as they're printed and sent
+// Angles are in millionths of a degree here.
+
+pub spec fn is_in_travel(limits: Limits, azimuth: Int, altitude: Int) -> Bool {
+  limits.min_alt.units <= altitude <= limits.max_alt.units
+    and (if limits.min_az is some(lowest) { lowest.units <= azimuth })
+    and (if limits.max_az is some(highest) { azimuth <= highest.units })
+}
+
+spec fn is_in_time(rate: Degrees, turn: Int, gap_ms: Int) -> Bool {
+  gap_ms >= 1 and max(turn, -turn) * 1000 <= rate.units * gap_ms
+}
+
+// Whether waypoint `i`, and the move that starts there, would keep one limit if it had that value.
+pub spec fn is_enough_at(kind: Kind, value: Degrees, waypoints: [Waypoint], i: Int) -> Bool {
+  from = waypoints.get(i) else return true
+  match kind {
+    :max_az_rate => value >= 0
+      and if waypoints.get(i + 1) is some(to) {
+        is_in_time(value, to.azimuth_deg.units - from.azimuth_deg.units, to.time_ms - from.time_ms)
+      }
+    :max_alt_rate => value >= 0
+      and if waypoints.get(i + 1) is some(to) {
+        is_in_time(
+          value,
+          to.altitude_deg.units - from.altitude_deg.units,
+          to.time_ms - from.time_ms,
+        )
+      }
+    :min_alt => value <= from.altitude_deg
+    :max_alt => from.altitude_deg <= value
+    :min_az => value <= from.azimuth_deg
+    :max_az => from.azimuth_deg <= value
+  }
+}
+
+pub spec fn is_enough(kind: Kind, value: Degrees, waypoints: [Waypoint]) -> Bool {
+  every i in 0..waypoints.size { is_enough_at(kind, value, waypoints, i) }
+}
+
+pub spec fn keeps_rates(limits: Limits, waypoints: [Waypoint]) -> Bool {
+  (if limits.max_az_rate is some(rate) { is_enough(:max_az_rate, rate, waypoints) })
+    and (if limits.max_alt_rate is some(rate) { is_enough(:max_alt_rate, rate, waypoints) })
+}
+
+pub spec fn keeps(limits: Limits, waypoints: [Waypoint]) -> Bool {
+  keeps_rates(limits, waypoints) and every waypoint in waypoints {
+    is_in_travel(limits, waypoint.azimuth_deg.units, waypoint.altitude_deg.units)
+  }
+}
+
+// Moving steadily between two waypoints, the mount doesn't reach past a stop either. Each angle is
+// where it is `part` / `whole` of the way along, times `whole`.
+pub proof fn no_move_passes_a_stop(
+  limits: Limits,
+  waypoints: [Waypoint],
+  i: Int,
+  part: Int,
+  whole: Int,
+) {
+  require keeps(limits, waypoints), 0 <= i < waypoints.size - 1, 0 <= part <= whole
+
+  spec from = waypoints[i]
+  spec to = waypoints[i + 1]
+  spec azimuth = from.azimuth_deg.units * (whole - part) + to.azimuth_deg.units * part
+  spec altitude = from.altitude_deg.units * (whole - part) + to.altitude_deg.units * part
+
+  claim limits.min_alt.units * whole <= altitude <= limits.max_alt.units * whole
+  claim if limits.min_az is some(lowest) { lowest.units * whole <= azimuth }
+  claim if limits.max_az is some(highest) { azimuth <= highest.units * whole }
+}
+
+// ## Judging a plan
+
 // The limits, in the order that they're judged.
 pub table Kind | option: LogLine  | is_minimum: Bool {
   max_az_rate  | "--max-az-rate"  | false
@@ -60,6 +134,8 @@ fn Kind.is_past(self, value: Degrees, limit: Degrees) -> Bool {
 // Rounding up keeps the comparison with a limit exact, since a limit has no more decimal places.
 fn rate_of(turn: Degrees, gap_ms: Int) -> Degrees {
   require gap_ms >= 1
+  claim result >= 0
+  claim every rate: Degrees { (result <= rate) == is_in_time(rate, turn.units, gap_ms) }
 
   (turn.abs() * 1000).div(gap_ms, :ceiling)
 }
@@ -74,6 +150,11 @@ fn altitude_rate(from: Waypoint, to: Waypoint) -> Degrees {
 
 // What waypoint `i` asks of a limit. For a rate, that's the move that starts there.
 fn Kind.asked_at(self, waypoints: [Waypoint], i: Int) -> Degrees {
+  require 0 <= i < waypoints.size
+  claim every limit: Degrees {
+    is_enough_at(self, limit, waypoints, i) == not @is_past(result, limit)
+  }
+
   match self {
     :max_az_rate | :max_alt_rate if i == waypoints.size - 1 => 0
     :max_az_rate => azimuth_rate(waypoints[i], waypoints[i + 1])
@@ -99,8 +180,22 @@ pub Need is Shown {
 }
 
 pub fn Kind.need(self, waypoints: [Waypoint]) -> Need {
+  claim result.kind == self
+
+  // A limit is enough just if it reaches this value.
+  claim is_enough(self, result.value, waypoints)
+  claim every limit: Degrees {
+    is_enough(self, limit, waypoints) == not @is_past(result.value, limit)
+  }
+
+  claim any i in 0..waypoints.size {
+    @asked_at(waypoints, i) == result.value and waypoints[i].time_ms == result.time_ms
+  }
+
   var most = Need { kind: self, value: @asked_at(waypoints, 0), time_ms: waypoints[0].time_ms }
   for i in 1..waypoints.size {
+    invariant every j in 0..i { is_enough_at(self, most.value, waypoints, j) }
+
     value = @asked_at(waypoints, i)
     if @is_past(value, most.value) {
       most = Need { kind: self, value, time_ms: waypoints[i].time_ms }
@@ -111,12 +206,24 @@ pub fn Kind.need(self, waypoints: [Waypoint]) -> Need {
 }
 
 fn Limits.is_broken(self, kind: Kind, waypoints: [Waypoint]) -> Bool {
+  claim result == (@value(kind) is some(limit) and not is_enough(kind, limit, waypoints))
+
   @value(kind) is some(limit) and kind.is_past(kind.need(waypoints).value, limit)
 }
 
-// The first limit that's in the way of these waypoints, if any is. Each axis moves steadily between
-// two of them, so it goes no further than they do.
+pub spec fn is_in_the_way(limits: Limits, need: Need, waypoints: [Waypoint]) -> Bool {
+  limits.value(need.kind) is some(limit)
+    and not is_enough(need.kind, limit, waypoints)
+    and is_enough(need.kind, need.value, waypoints)
+}
+
+// The first limit that's in the way of these waypoints, if any is.
 pub fn Limits.obstacle(self, waypoints: [Waypoint]) -> Need? {
+  claim (result is none) == keeps(self, waypoints)
+
+  // The limit that's named isn't enough, and the value that's named would be.
+  claim if result is some(need) { is_in_the_way(self, need, waypoints) }
+
   kind = try Kind.all.first_where(kind => @is_broken(kind, waypoints))
   kind.need(waypoints)
 }

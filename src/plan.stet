@@ -52,6 +52,8 @@ fn next_gap_ms(pass: Pass, from: Waypoint, until_ms: UnixMs) -> Int {
 
 // The waypoint on the target that comes after `from`, and no later than `until_ms`.
 pub fn next_waypoint(pass: Pass, from: Waypoint, until_ms: UnixMs) -> Waypoint {
+  claim from.time_ms < result.time_ms <= until_ms
+
   waypoint_at(pass, from.time_ms + next_gap_ms(pass, from, until_ms), from.azimuth_deg)
 }
 
@@ -66,7 +68,27 @@ spec fn misses_in_one_ms(pass: Pass, from: Waypoint) -> Bool {
     and error_bound(pass, from, waypoint_at(pass, from.time_ms + 1, from.azimuth_deg)) > 0.09
 }
 
+pub spec fn spans(pass: Pass, waypoints: [Waypoint]) -> Bool {
+  waypoints.size >= 2
+    and waypoints[0].time_ms == pass.start_ms
+    and waypoints[waypoints.size - 1].time_ms == pass.end_ms
+    and (every i in 1..waypoints.size { waypoints[i - 1].time_ms < waypoints[i].time_ms })
+    and every waypoint in waypoints { pass.start_ms <= waypoint.time_ms <= pass.end_ms }
+}
+
+// What holds of an upright plan, whether or not it was eased.
+pub spec fn is_sound(pass: Pass, plan: Plan) -> Bool {
+  spans(pass, plan.waypoints)
+    and not plan.is_flipped
+    and plan.worst_error <= 0.09
+    and every i in 1..plan.waypoints.size {
+      error_bound(pass, plan.waypoints[i - 1], plan.waypoints[i]) <= plan.worst_error
+    }
+}
+
 pub fn choose(pass: Pass) -> Plan {
+  claim if succeeds { is_sound(pass, result) }
+
   // The times rise strictly, from the track's start to its end.
   claim if succeeds {
     result.waypoints.size >= 2
@@ -141,6 +163,9 @@ pub fn choose(pass: Pass) -> Plan {
 
 // The plan through waypoints that may lie off the target, or none if a move misses the aim.
 pub fn through(pass: Pass, take waypoints: List<Waypoint>) -> Plan? {
+  proved require spans(pass, waypoints)
+  claim if result is some(plan) { plan.waypoints == old waypoints and is_sound(pass, plan) }
+
   var worst_error: Degrees = 0
   for i in 1..waypoints.size {
     worst_error = max(worst_error, error_bound(pass, waypoints[i - 1], waypoints[i]))
