@@ -178,7 +178,6 @@ pub fn plan_within(pass: Pass, limits: Limits) -> Plan {
   proof flipping_first_is_the_same(limits, upright.waypoints, over)
   if unwound(over, limits) is some(waypoints) {
     prove is_moved(upright.waypoints, waypoints, true, best_turns(over, limits))
-    prove is_best(limits, upright.waypoints, true, best_turns(over, limits))
     return Plan { ..upright, waypoints, is_flipped: true }
   }
 

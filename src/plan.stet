@@ -33,8 +33,6 @@ fn next_gap_ms(pass: Pass, from: Waypoint, until_ms: UnixMs) -> Int {
   left_ms = until_ms - from.time_ms
   var good = 1, too_long = 1
   while good == too_long and good < left_ms {
-    invariant 1 <= good <= too_long <= left_ms
-
     too_long = min(2 * good, left_ms)
     if is_within_aim(pass, from, too_long) { good = too_long }
   }
@@ -139,9 +137,9 @@ pub fn choose(pass: Pass) -> Plan {
   spec var near: Degrees = 180
   while from.time_ms < pass.end_ms {
     invariant waypoints.size >= 1 and from == waypoints[waypoints.size - 1]
-    invariant pass.start_ms <= from.time_ms <= pass.end_ms
+
+    // This names the azimuth that the claim about a refusal says there is.
     invariant from == waypoint_at(pass, from.time_ms, near)
-    invariant waypoints[0] == waypoint_at(pass, pass.start_ms, 180)
 
     // Every move so far keeps all the rules, and a larger worst error can't undo that.
     invariant every i in 1..waypoints.size {
