@@ -51,6 +51,16 @@ spec fn is_best(limits: Limits, waypoints: [Waypoint], is_flipped: Bool, turns: 
   }
 }
 
+spec fn is_best_move(
+  limits: Limits,
+  before: [Waypoint],
+  after: [Waypoint],
+  is_flipped: Bool,
+  turns: Int,
+) -> Bool {
+  is_moved(before, after, is_flipped, turns) and is_best(limits, before, is_flipped, turns)
+}
+
 proof fn flipping_first_is_the_same(limits: Limits, upright: [Waypoint], over: [Waypoint]) {
   require is_moved(upright, over, true, 0)
   claim every turns: Int {
@@ -142,16 +152,20 @@ pub fn plan_within(pass: Pass, limits: Limits) -> Plan {
     }
   }
 
+  // Limits don't make a track too fast to follow.
   claim if fails plan.TooFast(_) { plan.choose failed _ }
   claim before plan.choose(chosen_for) { identical(chosen_for, pass) }
 
-  // The result points where an upright plan that was checked does, at the same times.
+  // The result points where an upright plan that was checked does, at the same times. If the plain
+  // plan didn't fit as it was, the turns are the best ones.
   claim if succeeds {
     plain = plan.choose(pass)
     upright = upright_plan(pass, plain, limits.max_az_rate)
-    plan.is_sound(pass, upright) and result.worst_error == upright.worst_error and any turns: Int {
-      is_moved(upright.waypoints, result.waypoints, result.is_flipped, turns)
-    }
+    plan.is_sound(pass, upright)
+      and result.worst_error == upright.worst_error
+      and (keeps(limits, plain.waypoints) and result == upright or any turns: Int {
+        is_best_move(limits, upright.waypoints, result.waypoints, result.is_flipped, turns)
+      })
   }
 
   // It's flipped only if no turns would fit that plan.
@@ -160,24 +174,33 @@ pub fn plan_within(pass: Pass, limits: Limits) -> Plan {
     every turns: Int { not would_fit(limits, upright.waypoints, false, turns) }
   }
 
+  // A refusal names a limit that stops that plan, and a value for it that wouldn't.
   claim if fails Need(need) {
     upright = upright_plan(pass, plan.choose(pass), limits.max_az_rate)
     mount_limits.is_in_the_way(limits, need, upright.waypoints)
   }
 
   plain = plan.choose(pass)
-  if limits.obstacle(plain.waypoints) is none {
-    prove is_moved(plain.waypoints, plain.waypoints, false, 0)
-    return plain
-  }
+  if limits.obstacle(plain.waypoints) is none { return plain }
 
   upright = upright_plan(pass, plain, limits.max_az_rate)
-  if unwound(upright.waypoints, limits) is some(waypoints) { return Plan { ..upright, waypoints } }
+  if unwound(upright.waypoints, limits) is some(waypoints) {
+    // This names the turns that the claim says there are.
+    prove is_best_move(
+      limits,
+      upright.waypoints,
+      waypoints,
+      false,
+      best_turns(upright.waypoints, limits),
+    )
+    return Plan { ..upright, waypoints }
+  }
 
   over = flipped(upright.waypoints)
   proof flipping_first_is_the_same(limits, upright.waypoints, over)
   if unwound(over, limits) is some(waypoints) {
-    prove is_moved(upright.waypoints, waypoints, true, best_turns(over, limits))
+    // This names the turns that the claim says there are.
+    prove is_best_move(limits, upright.waypoints, waypoints, true, best_turns(over, limits))
     return Plan { ..upright, waypoints, is_flipped: true }
   }
 
