@@ -27,8 +27,9 @@ def write_track(rows):
         file.writelines(f"{at.isoformat()},{ra:.6f},{dec:.6f}\n" for at, ra, dec in rows)
 
 
-def planned_waypoints():
-    rows = [line.split(",") for line in run("plan", "track.csv", *SITE).stdout.splitlines()[1:]]
+def planned_waypoints(*limits):
+    printed = run("plan", "track.csv", *SITE, *limits).stdout
+    rows = [line.split(",") for line in printed.splitlines()[1:]]
     return [
         {
             "time_ms": round(datetime.fromisoformat(at.replace("Z", "+00:00")).timestamp() * 1000),
@@ -128,7 +129,20 @@ def test_large_track():
     assert times == sorted(set(times)) and len(times) < 2000
 
 
+def test_long_track_with_limits():
+    """A year of a star that goes straight overhead every day, on a slow mount."""
+    start = datetime(2027, 7, 15, tzinfo=timezone.utc)
+    write_track([(start, 279.47, 38.92), (start + timedelta(days=365), 279.47, 38.92)])
+    waypoints = planned_waypoints("--max-az-rate", "2", "--max-alt-rate", "2")
+    assert waypoints != planned_waypoints()
+    assert waypoints[-1]["time_ms"] - waypoints[0]["time_ms"] == 365 * 86_400_000
+    for before, after in zip(waypoints, waypoints[1:]):
+        millionths = round(abs(after["azimuth_deg"] - before["azimuth_deg"]) * 1_000_000)
+        assert millionths <= 2000 * (after["time_ms"] - before["time_ms"])
+
+
 test_command_line()
 test_streaming()
 test_staying()
 test_large_track()
+test_long_track_with_limits()
