@@ -32,11 +32,50 @@ It should move each axis at a steady rate from one waypoint to the next. Times c
 | Exit code | Meaning |
 |-|-|
 | 0 | Done. For `send`, every batch was accepted |
-| 1 | The target moves too fast to follow, even at a waypoint every millisecond. Nothing was sent |
+| 1 | The track doesn't fit your mount's limits, or the target moves too fast to follow even at a waypoint every millisecond. Nothing was sent |
 | 2 | An option or the track is wrong. Nothing was sent |
 | 3 | The named batch wasn't accepted. Those before it were |
 | 4 | The named batch may have been accepted, so check the controller. Those before it were |
 | Any other | The run was killed, its output was lost (101), or the pipe that it printed to was closed (141). Any number of batches may have been accepted, so check the controller |
+
+## Keeping within your mount
+Both commands take these options. Each is a number with up to six decimal places, and a minimum has to be below its maximum. They apply to the angles and times exactly as they're printed and sent, and reaching one is allowed.
+
+| Options | What they limit | Allowed | If left out |
+|-|-|-|-|
+| `--max-az-rate`, `--max-alt-rate` | That axis's degrees a second, either way | Over 0 | No limit |
+| `--min-az`, `--max-az` | The azimuth's travel, as its cables allow | -720 to 720 | No limit |
+| `--min-alt`, `--max-alt` | The altitude axis's travel | -90 to 180 | -90 and 90 |
+
+**Acceleration, and the slew to the first waypoint, remain the controller's business.**
+
+The plain plan, which is the one that you get with no limits, is used if it keeps them all. Otherwise it's fitted in these ways, which combine:
+- **The swing is eased** if the azimuth is too fast. It starts early and ends late, so the waypoint in its middle may be off the target. Every move is still held to 0.09°, and the reported error counts that offset.
+- **The cables are unwound,** by adding the same whole number of turns to every azimuth. Of the numbers that fit, it takes the one that starts nearest 180, and the lower on a tie.
+- **The mount goes over the top** if no upright plan fits, which needs a `--max-alt` over 90. Each azimuth gains 180, each altitude is taken from 180, and the turns are chosen as above.
+
+From a little south of Washington, Vega passes 0.01° north of the zenith. The plain plan swings at 2.6° a second, and runs past north. For a slower mount that has a stop there:
+
+    out/keyhole plan examples/vega.csv --lat 38.8 --lon -77.07 \
+      --max-az-rate 2 --max-alt-rate 2 --min-az 0 --max-az 360 --max-alt 180
+
+    Waypoints: 7
+    Worst expected error: 0.089973 degrees
+    Fastest azimuth rate: 2.000 degrees a second
+    Note: the mount goes over the top
+
+Without `--max-alt 180` nothing fits, so it prints no waypoint and exits with 1:
+
+    keyhole: the track doesn't fit the mount: at 2027-07-15T04:42:02.091Z it needs --min-az -87.764236
+
+That's one option in the upright plan's way, a value that's enough for it, and when that's needed. Rates are judged first, then altitude, then the azimuth before any unwinding. Another option may be in the way too. A smaller change may also do, since the value doesn't count on more easing, unwinding or flipping.
+
+With both rates at 2 or more and no other limit, any star above the horizon is followed, if its track starts and ends at least half a degree from the zenith. **These tracks are still refused,** and are never cut short:
+- One whose altitude changes too fast, since only the azimuth is eased.
+- One whose azimuth is too fast even with a swing that's eased. That's most satellites that outrun the mount, and a star straight overhead for a mount that's much under 2° a second.
+- One that's too fast at the zenith, and starts or ends too near it for the whole swing.
+- One that leaves the travel of either axis, both upright and flipped, whatever the turns. A plan never flips or unwinds partway, and isn't bent to stay inside a stop.
+- One that's too fast for any mount, even at a waypoint every millisecond. Its message names no option.
 
 ## Limits
 - **The tenth of a degree is on the sky, not on each axis.** Near the zenith the azimuth axis alone can be much further off while the target stays in view: 21° in the example above.
@@ -48,8 +87,12 @@ It should move each axis at a steady rate from one waypoint to the next. Times c
 
 ## What's proved, and what isn't
 **Proved**
-- The planner is given the file and the site that you name. Every row of the track is read, and each is joined to the next.
+- The planner is given the file, the site and the limits that you name. Every row of the track is read, and each is joined to the next.
 - Waypoint times rise strictly and lie within the track's span. The first and last are the times of its endpoints.
+- Nothing that's printed or sent goes past a limit, at a waypoint or on a steady move between two.
+- The plain plan is used unchanged if it keeps your limits, and a track is never refused if that plan would keep them unwound or flipped.
+- A plan is eased only if the plain one's azimuth is too fast. It's flipped only if no turns fit the upright one. All of its waypoints get the same turns and the same flip, and the turns are the ones described above.
+- A refusal for a limit is about one that the upright plan breaks, and has a value that this plan would keep.
 - `plan` prints one row for each waypoint, in order.
 - The batches hold every waypoint once, in order, and none is longer than the batch size. A request's body is its whole batch, and the program makes no other requests.
 - Batches are posted in order. One is posted again only if it's known not to have been taken.
@@ -61,18 +104,20 @@ It should move each axis at a steady rate from one waypoint to the next. Times c
 
 **Checked on every run**
 
-For each pair of waypoints, the program works out a bound on the error at every instant between them, and refuses the track if that's over 0.09°. These things are proved about that check:
+For each pair of waypoints, the program works out a bound on the error at every instant between them, and won't use a plan if that's over 0.09°. It does so for the upright plan, eased or not, since unwinding and flipping don't change where the mount points. These things are proved about that check:
 - No pair escapes it, and the plan's worst error is at least each pair's bound.
 - The plan's worst error is at most 0.09°, which leaves room under a tenth of a degree for the Earth's true turn.
-- A track is refused as too fast only if a move of one millisecond fails it.
+- A track is refused as too fast for any mount only if a move of one millisecond fails it.
 - The stretches of the track that are looked up for a pair cover all of the time between them.
 
 **Only tested**
-- That the bound really covers the error, and that each waypoint points at the target from your site. No proof goes into the trigonometry. The argument for the bound is in src/interpolation.stet, and each of its terms has a test that needs it. Both commands are compared with a separate model of the sky from sites in every hemisphere. The plan is also compared with it on generated tracks and on passes through the zenith, and the angles with a textbook's example.
-- That gaps are shorter near the keyhole, and that stars and satellites aren't refused, however close they come to the zenith.
+- That the bound really covers the error, and that each waypoint points at the target from your site, flipped or not, apart from the middle of an eased swing. No proof goes into the trigonometry. The argument for the bound is in src/interpolation.stet, and each of its terms has a test that needs it. Both commands are compared with a separate model of the sky from sites in every hemisphere. The plan is also compared with it on generated tracks and on passes through the zenith, and the angles with a textbook's example.
+- That gaps are shorter near the keyhole, and that stars and satellites aren't refused when there are no limits, however close they come to the zenith.
+- That easing follows every star at 2° a second. It's tried on drawn sites, starts, rates and distances from the zenith, and compared with the model.
+- The order in which limits are judged, the time and the words in a refusal, and that taking each refusal's advice leads to a plan.
 - That all of a run's batches share one limiter, that requests really arrive no faster than the limit, that waits are read correctly and honored, that the outcome shows before a stay, and that a run with no wait left exits at once. Scripted controllers check this, and so does a real HTTP server.
 - The timeout, trying again after a failure to connect, and not following redirects.
-- The values that are read from each row, the address and the JSON's field names, the text of what's printed, including the worst error, the batch that's named and the line about staying, and which error gets exit code 1, 2 or 4.
+- The values that are read from each row and each option, the address and the JSON's field names, the text of what's printed, including the worst error, the batch that's named and the line about staying, and which error gets exit code 1, 2 or 4.
 
 **Neither**
 - No real controller has been tried. The 0.009° that's allowed for the Earth's true turn is an assumption, which needs UTC to stay within 0.9 seconds of UT1.

@@ -276,6 +276,19 @@ test "a plan that's flipped is unwound too" {
   })
 }
 
+test "the example with limits in README.md prints what it says" {
+  limits = "--max-az-rate 2 --max-alt-rate 2 --min-az 0 --max-az 360"
+  command = "plan vega.csv --lat 38.8 --lon -77.07 {limits}"
+  with_tool(() => {
+    expect run_command("{command} --max-alt 180").stderr
+      == "Waypoints: 7\nWorst expected error: 0.089973 degrees\nFastest azimuth rate: 2.000 degrees a second\n{over_the_top}"
+    expect run_command(command) == CommandResult {
+      exit_code: 1,
+      stderr: "keyhole: the track doesn't fit the mount: at 2027-07-15T04:42:02.091Z it needs --min-az -87.764236\n",
+    }
+  })
+}
+
 test "a limit has to make sense" {
   limits = each(
     "--max-az-rate 0",
