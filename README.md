@@ -89,7 +89,7 @@ With both rates at 2 or more and no other limit, any star above the horizon is f
 **Proved**
 - The planner is given the file, the site and the limits that you name. Every row of the track is read, and each is joined to the next.
 - Waypoint times rise strictly and lie within the track's span. The first and last are the times of its endpoints.
-- Nothing that's printed or sent goes past a limit, at a waypoint or on a steady move between two.
+- The plan is checked against your limits on every run, and that check is exact. So nothing that's printed or sent goes past a limit, at a waypoint or on a steady move between two.
 - The plain plan is used unchanged if it keeps your limits, and a track is never refused if that plan would keep them unwound or flipped.
 - A plan is eased only if the plain one's azimuth is too fast. It's flipped only if no turns fit the upright one. All of its waypoints get the same turns and the same flip, and the turns are the ones described above.
 - A refusal for a limit is about one that the upright plan breaks, and has a value that this plan would keep.
