@@ -1,27 +1,31 @@
 # Notes
 
 ## Open questions
-- **What should a refusal name when the azimuth, before any unwinding, goes past ±720°?** That takes a track that circles the sky, and no value that `--min-az` or `--max-az` allows is enough for it as it stands. The message gives the azimuth all the same, and adds that the option would have to be left out.
+- **Should a first azimuth that rounds up to 360 stay there even if the plan is then eased or flipped?** It stays in any plan that keeps the limits as it is. Any other plan gets its turns by the rule for limits, where 0 and 360 tie and the lower wins, as they do with six places.
 
 ## Rules that must always hold
-1. Between waypoints, my telescope never points more than a tenth of a degree from the target, measured on the sky, however the plan was fitted to my mount.
-2. The worst error that I'm told to expect is never less than the real interpolation error, however the plan was fitted. It leaves out the Earth's true turn.
+1. Between waypoints, my telescope never points more than a tenth of a degree from the target, measured on the sky, however the plan was rounded, or fitted to my mount.
+2. The worst error that I'm told to expect is never less than the real interpolation error, however the plan was rounded or fitted. It leaves out the Earth's true turn.
 3. Waypoint times are whole milliseconds that rise strictly, from my track's first point to its last.
 4. The controller gets every waypoint once, in order, in batches no longer than its batch size.
 5. The controller is never called faster than its limit allows, nor during a wait that it asked for, whether by this run or by one that I start after this one has finished.
 6. I'm never told that a track was sent unless the controller accepted all of it.
 7. Staying for a wait sends nothing, and never changes the exit code or delays the news of what was accepted.
 8. My mount is never asked to go past a limit that I gave, at a waypoint or between two.
-9. A track is never refused if the plan that it gets with no limits would keep mine as it is, unwound or flipped.
+9. A track is never refused if the plan that it gets with no limits, and the same `--decimals`, would keep mine as it is, unwound or flipped.
+10. No waypoint that's printed or sent has an angle with more decimal places than I asked for.
+11. `send` sends just the waypoints that `plan` prints for the same options.
 
 ## Other rules that a user would notice
 - Every move is held to 0.09°, and a track is refused if even a move of one millisecond is over that. The rest is room for using mean sidereal time and taking UTC for UT1, which can add 0.009° that the reported error leaves out.
 - Precession, parallax and refraction aren't applied.
-- Angles have six decimal places. The first azimuth is from 0 to 360 unless the limits need it elsewhere, and each later one is within 180° of the one before.
+- Each angle is rounded once, to `--decimals` places, before its moves and the limits are judged. So fewer places can change the waypoints' number and times, and can refuse a track that six would follow. The summary's error and a refusal's value still have six places.
+- The first azimuth is from 0 to 360 unless the limits need it elsewhere, and each later one is within 180° of the one before.
 - Waypoints below the horizon are sent, with a warning, unless `--min-alt` rules them out.
 - A plan that keeps the limits as it is stays as it is, even if its first azimuth is 360. Any other gets the turns that put its first azimuth nearest 180, and the lower on a tie.
 - Only the azimuth's rate is eased, and only where the target passes the zenith or the nadir. Easing takes no notice of the other limits, which are then judged on the eased plan.
 - A refusal judges the upright plan before any unwinding, in this order: `--max-az-rate`, `--max-alt-rate`, `--min-alt`, `--max-alt`, `--min-az`, `--max-az`. It gives the most that the plan asks of that option, and the first time that it does. For a rate, that's the start of the fastest move, and the value is rounded up.
+- If the azimuth goes past ±720° before any unwinding, a refusal gives it all the same, and adds that the option would have to be left out.
 - If any swing can't be eased, the refusal is about the plan with none eased. A track that's too fast for any mount names no option.
 - A limit may have an exponent, or zeros after its sixth decimal place. A rate too large to hold, which is over 9 trillion degrees a second, exits with 2.
 - A track is sent whatever its dates, even if they're past, and as soon as the limit allows.
