@@ -3,7 +3,7 @@
 // Close to the zenith, even a large error in azimuth is a small one on the sky. So the mount can
 // start its swing early and end it late, at one steady rate. For a star straight overhead, half a
 // turn at 2 degrees a second strays by 0.072 degrees, and a star that misses the zenith needs less.
-import ./interpolation { Waypoint, waypoint_at }
+import ./interpolation { Decimals, Waypoint, waypoint_at }
 import ./mount_limits { Rate, azimuth_rate }
 import ./plan { Plan }
 import ./sky { Pass }
@@ -30,29 +30,48 @@ fn closest_approach_ms(pass: Pass, from_ms: UnixMs, to_ms: UnixMs) -> UnixMs {
 
 // The two waypoints after `start` in a swing. The end is on the target. The middle has the target's
 // altitude, but an azimuth that's halfway, so that the rate is the same on both sides of it.
-fn swing_from(pass: Pass, start: Waypoint, half_ms: Int) -> (Waypoint, Waypoint) {
-  middle = waypoint_at(pass, start.time_ms + half_ms, start.azimuth_deg)
-  end = waypoint_at(pass, middle.time_ms + half_ms, start.azimuth_deg)
-  (Waypoint { ..middle, azimuth_deg: (start.azimuth_deg + end.azimuth_deg).div(2, :floor) }, end)
+fn swing_from(
+  pass: Pass,
+  start: Waypoint,
+  half_ms: Int,
+  decimals: Decimals,
+) -> (Waypoint, Waypoint) {
+  middle = waypoint_at(pass, start.time_ms + half_ms, start.azimuth_deg, decimals)
+  end = waypoint_at(pass, middle.time_ms + half_ms, start.azimuth_deg, decimals)
+  halfway = (start.azimuth_deg + end.azimuth_deg).div_to_places(2, decimals, :floor)
+    else panic("an angle is far from overflowing")
+  (Waypoint { ..middle, azimuth_deg: halfway }, end)
 }
 
-fn is_slow_enough(pass: Pass, middle_ms: UnixMs, half_ms: Int, rate: Rate) -> Bool {
-  start = waypoint_at(pass, middle_ms - half_ms, near_azimuth: 180)
-  (middle, end) = swing_from(pass, start, half_ms)
+fn is_slow_enough(
+  pass: Pass,
+  middle_ms: UnixMs,
+  half_ms: Int,
+  rate: Rate,
+  decimals: Decimals,
+) -> Bool {
+  start = waypoint_at(pass, middle_ms - half_ms, near_azimuth: 180, decimals: decimals)
+  (middle, end) = swing_from(pass, start, half_ms, decimals)
   azimuth_rate(start, middle) <= rate and azimuth_rate(middle, end) <= rate
 }
 
 // Half the length of the shortest swing that keeps the rate, since that one strays least. It's none
 // if that would be over `room_ms`.
-fn half_swing_ms(pass: Pass, middle_ms: UnixMs, room_ms: Int, rate: Rate) -> Int? {
+fn half_swing_ms(
+  pass: Pass,
+  middle_ms: UnixMs,
+  room_ms: Int,
+  rate: Rate,
+  decimals: Decimals,
+) -> Int? {
   claim if result is some(half_ms) { 1 <= half_ms <= room_ms }
 
-  if room_ms < 1 or not is_slow_enough(pass, middle_ms, room_ms, rate) { return none }
+  if room_ms < 1 or not is_slow_enough(pass, middle_ms, room_ms, rate, decimals) { return none }
 
   var too_short = 0, good = room_ms
   while good - too_short > 1 {
     half_ms = (too_short + good) / 2
-    if is_slow_enough(pass, middle_ms, half_ms, rate) {
+    if is_slow_enough(pass, middle_ms, half_ms, rate, decimals) {
       good = half_ms
     } else {
       too_short = half_ms
@@ -70,28 +89,30 @@ spec fn rises_from_start(pass: Pass, waypoints: [Waypoint]) -> Bool {
 }
 
 // Makes the waypoints end at that time, on the target, by taking back any that are later.
-fn end_at(pass: Pass, edit waypoints: List<Waypoint>, time_ms: UnixMs) {
+fn end_at(pass: Pass, edit waypoints: List<Waypoint>, time_ms: UnixMs, decimals: Decimals) {
   proved require rises_from_start(pass, waypoints), pass.start_ms <= time_ms <= pass.end_ms
   claim rises_from_start(pass, waypoints) and waypoints[waypoints.size - 1].time_ms == time_ms
 
   while waypoints[waypoints.size - 1].time_ms > time_ms { _ = waypoints.pop() }
   while waypoints[waypoints.size - 1].time_ms < time_ms {
-    waypoints.push(plan.next_waypoint(pass, waypoints[waypoints.size - 1], time_ms))
+    waypoints.push(plan.next_waypoint(pass, waypoints[waypoints.size - 1], time_ms, decimals))
   }
 }
 
 // Follows the target as `plan.choose` does, but puts a swing in place of each move that's too fast.
 // It's none if a swing would run into the one before it, or off an end of the track.
-fn propose(pass: Pass, rate: Rate) -> List<Waypoint>? {
+fn propose(pass: Pass, rate: Rate, decimals: Decimals) -> List<Waypoint>? {
   claim if result is some(proposed) { plan.spans(pass, proposed) }
 
-  var waypoints: List<Waypoint> = [waypoint_at(pass, pass.start_ms, near_azimuth: 180)]
+  var waypoints: List<Waypoint> = [
+    waypoint_at(pass, pass.start_ms, near_azimuth: 180, decimals: decimals),
+  ]
   var last_swing_end_ms = pass.start_ms
   while waypoints[waypoints.size - 1].time_ms < pass.end_ms {
     invariant rises_from_start(pass, waypoints) and pass.start_ms <= last_swing_end_ms
 
     from = waypoints[waypoints.size - 1]
-    to = plan.next_waypoint(pass, from, pass.end_ms)
+    to = plan.next_waypoint(pass, from, pass.end_ms, decimals)
     if azimuth_rate(from, to) <= rate {
       waypoints.push(to)
       continue
@@ -99,10 +120,10 @@ fn propose(pass: Pass, rate: Rate) -> List<Waypoint>? {
 
     middle_ms = closest_approach_ms(pass, from.time_ms, to.time_ms)
     room_ms = min(middle_ms - last_swing_end_ms, pass.end_ms - middle_ms)
-    half_ms = try half_swing_ms(pass, middle_ms, room_ms, rate)
-    end_at(pass, edit waypoints, middle_ms - half_ms)
+    half_ms = try half_swing_ms(pass, middle_ms, room_ms, rate, decimals)
+    end_at(pass, edit waypoints, middle_ms - half_ms, decimals)
 
-    (middle, end) = swing_from(pass, waypoints[waypoints.size - 1], half_ms)
+    (middle, end) = swing_from(pass, waypoints[waypoints.size - 1], half_ms, decimals)
     waypoints.push(middle)
     waypoints.push(end)
     last_swing_end_ms = end.time_ms
@@ -112,12 +133,12 @@ fn propose(pass: Pass, rate: Rate) -> List<Waypoint>? {
 }
 
 // A plan whose azimuth keeps the rate, or none if the swings don't keep the target in view.
-pub fn plan_at(pass: Pass, rate: Rate) -> Plan? {
+pub fn plan_at(pass: Pass, rate: Rate, decimals: Decimals) -> Plan? {
   claim if result is some(eased) {
     plan.is_sound(pass, eased) and mount_limits.is_enough(:max_az_rate, rate, eased.waypoints)
   }
 
-  waypoints = try propose(pass, rate)
+  waypoints = try propose(pass, rate, decimals)
   if mount_limits.Kind.max_az_rate.need(waypoints).value > rate { return none }
-  plan.through(pass, waypoints)
+  plan.through(pass, waypoints, decimals)
 }

@@ -3,11 +3,11 @@ import ./model { meridian, point }
 import ./mount_limits { Limits }
 
 // Eases a scene, and checks the plan against the model.
-fn checked_plan(scene: model.Scene, rate: Rate) -> Plan {
-  eased = plan_at(scene.pass(), rate) else panic("the scene is refused")
+fn checked_plan(scene: model.Scene, rate: Rate, decimals: Decimals = 6) -> Plan {
+  eased = plan_at(scene.pass(), rate, decimals) else panic("the scene is refused")
   expect model.keeps(Limits { max_az_rate: rate, max_alt_rate: 2 }, eased.waypoints)
   expect eased.worst_error <= 0.09
-  scene.expect_in_view(eased.waypoints, F64(eased.worst_error))
+  scene.expect_in_view(eased.waypoints, F64(eased.worst_error), decimals)
   eased
 }
 
@@ -29,7 +29,7 @@ test "a star is followed however near the zenith it passes" {
   latitude = each(0.0, 40.0, -70.0)
   miss = each(0.0, 1e-9, -0.000_1, 0.01, -0.03, 0.06, 0.09, -0.12)
   span_ms = each(half_degree_ms(latitude), 3_600_000)
-  _ = checked_plan(star_over(latitude, miss, [-span_ms, span_ms]), each(2, 3.5))
+  _ = checked_plan(star_over(latitude, miss, [-span_ms, span_ms]), each(2, 3.5), each(1, 2, 6))
 }
 
 // Where the moves fall around the zenith depends on when the track starts.
@@ -41,7 +41,9 @@ test "a star is followed from any start, at any rate of 2 or more" (seed: u16) {
     before_ms = half_degree_ms(latitude) + rng.below(600_000)
     after_ms = half_degree_ms(latitude) + rng.below(600_000)
     rate = interpolation.Degrees.units(2_000_000 + rng.below(2) * rng.below(4_000_000))
-    _ = checked_plan(star_over(latitude, miss, [-before_ms, after_ms]), rate)
+    for decimals in [1, 2, 6] {
+      _ = checked_plan(star_over(latitude, miss, [-before_ms, after_ms]), rate, decimals)
+    }
   }
 }
 
@@ -62,11 +64,11 @@ test "the nadir is eased too" {
 }
 
 test "a swing that would lose the target is given up" {
-  expect plan_at(star_over(0.0, 0.0, [-600_000, 600_000]).pass(), 1.5) is none
-  expect plan_at(model.satellite(each(0.0, 1.0)).pass(), 2) is none
+  expect plan_at(star_over(0.0, 0.0, [-600_000, 600_000]).pass(), 1.5, 6) is none
+  expect plan_at(model.satellite(each(0.0, 1.0)).pass(), 2, 6) is none
 }
 
 test "a swing that would run off an end of the track is given up" {
   times_ms = each([-20_000, 600_000], [-600_000, 20_000])
-  expect plan_at(star_over(0.0, 0.0, times_ms).pass(), 2) is none
+  expect plan_at(star_over(0.0, 0.0, times_ms).pass(), 2, 6) is none
 }

@@ -1,6 +1,6 @@
 // Fits a pass's plan to what the mount can do.
 import ./ease
-import ./interpolation { Degrees, Waypoint }
+import ./interpolation { Decimals, Degrees, Waypoint }
 import ./mount_limits { Kind, Limits, Need, Rate, is_in_travel, keeps, keeps_rates }
 import ./plan { Plan }
 import ./sky { Pass }
@@ -132,21 +132,21 @@ fn upright_plan(pass: Pass, plain: Plan, max_az_rate: Rate?) -> Plan {
 
   rate = max_az_rate else return plain
   if Kind.max_az_rate.need(plain.waypoints).value <= rate { return plain }
-  ease.plan_at(pass, rate) else plain
+  ease.plan_at(pass, rate, plain.decimals) else plain
 }
 
 // If nothing fits, it fails with what the upright plan needs before any unwinding.
-pub fn plan_within(pass: Pass, limits: Limits) -> Plan {
+pub fn plan_within(pass: Pass, limits: Limits, decimals: Decimals) -> Plan {
   // The mount is never asked to go past a limit.
   claim if succeeds { keeps(limits, result.waypoints) }
 
   // The plain plan is used as it is if it can be, and a track is never refused if turning or
   // flipping that plan would do.
-  claim every plan.choose(_) returned plain {
+  claim every plan.choose(_, _) returned plain {
     if keeps(limits, plain.waypoints) { succeeds and result == plain }
   }
 
-  claim every plan.choose(_) returned plain {
+  claim every plan.choose(_, _) returned plain {
     every is_flipped: Bool, turns: Int {
       if would_fit(limits, plain.waypoints, is_flipped, turns) { succeeds }
     }
@@ -154,12 +154,14 @@ pub fn plan_within(pass: Pass, limits: Limits) -> Plan {
 
   // Limits don't make a track too fast to follow.
   claim if fails plan.TooFast(_) { plan.choose failed _ }
-  claim before plan.choose(chosen_for) { identical(chosen_for, pass) }
+  claim before plan.choose(chosen_for, places) {
+    identical(chosen_for, pass) and places == decimals
+  }
 
   // The result points where an upright plan that was checked does, at the same times. If the plain
   // plan didn't fit as it was, the turns are the best ones.
   claim if succeeds {
-    plain = plan.choose(pass)
+    plain = plan.choose(pass, decimals)
     upright = upright_plan(pass, plain, limits.max_az_rate)
     plan.is_sound(pass, upright)
       and result.worst_error == upright.worst_error
@@ -170,17 +172,17 @@ pub fn plan_within(pass: Pass, limits: Limits) -> Plan {
 
   // It's flipped only if no turns would fit that plan.
   claim if succeeds and result.is_flipped {
-    upright = upright_plan(pass, plan.choose(pass), limits.max_az_rate)
+    upright = upright_plan(pass, plan.choose(pass, decimals), limits.max_az_rate)
     every turns: Int { not would_fit(limits, upright.waypoints, false, turns) }
   }
 
   // A refusal names a limit that stops that plan, and a value for it that wouldn't.
   claim if fails Need(need) {
-    upright = upright_plan(pass, plan.choose(pass), limits.max_az_rate)
+    upright = upright_plan(pass, plan.choose(pass, decimals), limits.max_az_rate)
     mount_limits.is_in_the_way(limits, need, upright.waypoints)
   }
 
-  plain = plan.choose(pass)
+  plain = plan.choose(pass, decimals)
   if limits.obstacle(plain.waypoints) is none { return plain }
 
   upright = upright_plan(pass, plain, limits.max_az_rate)

@@ -28,28 +28,29 @@ test start_within {
 test "a plan that fits as it is stays at 360, though 0 is as near to 180" {
   points = [0, 60_000].map(ms => model.point(ms, model.meridian, 0.0))
   scene = model.Scene { points, site: sky.Site { latitude: -30.0, longitude: 0.000_000_1 } }
-  fitted = plan_within(scene.pass(), Limits { min_az: -720, max_az: 720 })
-  expect fitted == plan.choose(scene.pass()) and fitted.waypoints[0].azimuth_deg == 360
+  fitted = plan_within(scene.pass(), Limits { min_az: -720, max_az: 720 }, 6)
+  expect fitted == plan.choose(scene.pass(), 6) and fitted.waypoints[0].azimuth_deg == 360
 }
 
 test "a plan is flipped if the altitude alone needs it" {
   scene = model.star(5.0)
-  fitted = plan_within(scene.pass(), Limits { min_alt: 90, max_alt: 180 })
+  fitted = plan_within(scene.pass(), Limits { min_alt: 90, max_alt: 180 }, 6)
   expect fitted.is_flipped and fitted.waypoints.all(waypoint => waypoint.altitude_deg > 90)
   scene.expect_in_view(fitted.waypoints, F64(fitted.worst_error))
 }
 
 test "a refusal is about the upright plan, whatever stops the flipped one" {
   pass = model.star(5.0).pass()
-  expect plan_within(pass, Limits { min_az: 0, max_az: 360, max_alt: 95 }) fails Need {
+  expect plan_within(pass, Limits { min_az: 0, max_az: 360, max_alt: 95 }, 6) fails Need {
     kind: :min_az,
     ..,
   }
 
-  expect plan_within(pass, Limits { min_az: 0, max_az: 90, min_alt: 90, max_alt: 180 }) fails Need {
-    kind: :min_alt,
-    ..,
-  }
+  expect plan_within(
+    pass,
+    Limits { min_az: 0, max_az: 90, min_alt: 90, max_alt: 180 },
+    6,
+  ) fails Need { kind: :min_alt, .. }
 }
 
 // The rule for unwinding and flipping, by trying every number of turns that could matter.
@@ -70,7 +71,7 @@ fn slowly_fitted(plain: Plan, limits: Limits) -> Plan? {
 
     nearest = fitting.min_by(waypoints => (waypoints[0].azimuth_deg.units - 180_000_000).abs())
       else continue
-    return Plan { waypoints: nearest, worst_error: plain.worst_error, is_flipped }
+    return Plan { ..plain, waypoints: nearest, is_flipped }
   }
 
   none
@@ -100,29 +101,30 @@ fn Travel.limits(self) -> Limits {
 test "any track is fitted as the slow rule would, or refused if that finds nothing" (
   recipe: model.Recipe,
   travel: Travel,
+  decimals: Decimals,
 ) {
   pass = recipe.scene().pass()
   limits = travel.limits()
-  if slowly_fitted(plan.choose(pass), limits) is some(expected) {
-    expect plan_within(pass, limits) == expected
+  if slowly_fitted(plan.choose(pass, decimals), limits) is some(expected) {
+    expect plan_within(pass, limits, decimals) == expected
   } else {
-    expect plan_within(pass, limits) fails Need { .. }
+    expect plan_within(pass, limits, decimals) fails Need { .. }
   }
 }
 
 // ## With rates
 
-fn checked_fit(scene: model.Scene, limits: Limits) -> Plan {
-  fitted = plan_within(scene.pass(), limits)
+fn checked_fit(scene: model.Scene, limits: Limits, decimals: Decimals = 6) -> Plan {
+  fitted = plan_within(scene.pass(), limits, decimals)
   expect model.keeps(limits, fitted.waypoints) and fitted.worst_error <= 0.09
-  scene.expect_in_view(fitted.waypoints, F64(fitted.worst_error))
+  scene.expect_in_view(fitted.waypoints, F64(fitted.worst_error), decimals)
   fitted
 }
 
 test "an eased plan is unwound or flipped like any other" {
   scene = model.star(0.01)
   limits = Limits { max_az_rate: 2, max_alt_rate: 2, min_az: 0, max_alt: 180 }
-  expect not model.keeps(Limits { max_az_rate: 2 }, plan.choose(scene.pass()).waypoints)
+  expect not model.keeps(Limits { max_az_rate: 2 }, plan.choose(scene.pass(), 6).waypoints)
 
   upright = checked_fit(scene, Limits { ..limits, max_az: 450 })
   expect not upright.is_flipped and upright.waypoints[0].azimuth_deg > 360
@@ -131,21 +133,25 @@ test "an eased plan is unwound or flipped like any other" {
 
 test "a plan that's slow enough isn't eased, even if it has to be unwound" {
   pass = model.star(0.01).pass()
-  plain = plan.choose(pass)
+  plain = plan.choose(pass, 6)
   max_az_rate = Kind.max_az_rate.need(plain.waypoints).value
-  expect plan_within(pass, Limits { max_az_rate, min_az: 0 }).waypoints
+  expect plan_within(pass, Limits { max_az_rate, min_az: 0 }, 6).waypoints
     == turned(plain.waypoints, 1)
 }
 
 test "a rate that easing would keep isn't blamed for a refusal" {
   pass = model.star(0.0).pass()
-  expect plan_within(pass, Limits { max_az_rate: 2, max_alt_rate: 0.001 }) fails Need {
+  expect plan_within(pass, Limits { max_az_rate: 2, max_alt_rate: 0.001 }, 6) fails Need {
     kind: :max_alt_rate,
     ..,
   }
 
-  expect plan_within(pass, Limits { max_az_rate: 2, min_alt: 85 }) fails Need { kind: :min_alt, .. }
-  expect plan_within(pass, Limits { max_az_rate: 1, min_alt: 85 }) fails Need {
+  expect plan_within(pass, Limits { max_az_rate: 2, min_alt: 85 }, 6) fails Need {
+    kind: :min_alt,
+    ..,
+  }
+
+  expect plan_within(pass, Limits { max_az_rate: 1, min_alt: 85 }, 6) fails Need {
     kind: :max_az_rate,
     ..,
   }
@@ -175,12 +181,13 @@ test "taking each refusal's advice leads to a plan, and no option is named twice
   travel: Travel,
   azimuth: Speed,
   altitude: Speed,
+  decimals: Decimals,
 ) {
   scene = recipe.scene()
   var limits = Limits { ..travel.limits(), max_az_rate: azimuth.rate, max_alt_rate: altitude.rate }
   var named = List<Kind>()
   loop {
-    _ = checked_fit(scene, limits) catch Need(need) {
+    _ = checked_fit(scene, limits, decimals) catch Need(need) {
       expect named.all(kind => Int(kind) < Int(need.kind))
       named.push(need.kind)
       limits = relaxed(limits, need)

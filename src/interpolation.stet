@@ -7,6 +7,9 @@ import ./track { UnixMs }
 // An exact decimal, so that the angles that are checked here are the ones that are sent.
 pub type Degrees = Decimal(6)
 
+// How many decimal places the angles in a plan have.
+pub type Decimals = Int where 1 <= it <= 6, "must be 1 to 6"
+
 // The azimuth carries on past 360 and below 0, so a straight line never goes the long way around.
 pub data Waypoint { time_ms: UnixMs, azimuth_deg: Degrees, altitude_deg: Degrees }
 pub Waypoint is Json
@@ -15,16 +18,30 @@ fn rounded(degrees: F64, rounding: Round) -> Degrees {
   Degrees.from_float(degrees, rounding) else panic("an angle on the path is finite")
 }
 
-// The waypoint on the true path at that time. Its azimuth is within half a turn of `near_azimuth`.
-pub fn waypoint_at(pass: Pass, time_ms: UnixMs, near_azimuth: Degrees) -> Waypoint {
+fn nearest(degrees: F64, decimals: Decimals) -> Degrees {
+  if decimals == Degrees.places { return rounded(degrees, :half_even) }
+
+  // Rounding to six places first could turn an angle into a tie, and so round it twice. Cutting it
+  // to six never takes it back across one.
+  rounded(degrees, :down).round(decimals, :half_up) else panic("an angle is far from overflowing")
+}
+
+// The waypoint nearest the true path at that time, of those with that many decimal places. Its
+// azimuth is within half a turn of `near_azimuth`.
+pub fn waypoint_at(
+  pass: Pass,
+  time_ms: UnixMs,
+  near_azimuth: Degrees,
+  decimals: Decimals,
+) -> Waypoint {
   claim result.time_ms == time_ms
 
   angles = sky.angles_of(pass.direction_at(time_ms))
   turns = ((F64(near_azimuth) - angles.azimuth) / 360.0).round()
   Waypoint {
     time_ms,
-    azimuth_deg: rounded(angles.azimuth + 360.0 * turns, :half_even),
-    altitude_deg: rounded(angles.altitude, :half_even),
+    azimuth_deg: nearest(angles.azimuth + 360.0 * turns, decimals),
+    altitude_deg: nearest(angles.altitude, decimals),
   }
 }
 

@@ -3,17 +3,38 @@ import ./model { meridian, noon_ms, point }
 // The bound and the model's worst error, for one move between two times.
 fn bound_and_real(scene: model.Scene, from_ms: UnixMs, to_ms: UnixMs) -> (F64, F64) {
   pass = scene.pass()
-  from = waypoint_at(pass, from_ms, 180)
-  to = waypoint_at(pass, to_ms, from.azimuth_deg)
+  from = waypoint_at(pass, from_ms, 180, 6)
+  to = waypoint_at(pass, to_ms, from.azimuth_deg, 6)
   (F64(error_bound(pass, from, to)), scene.worst_error(from, to, 2003))
 }
 
 test "the azimuth is given in the turn that's nearest" {
   pass = model.star(0.0).pass()
   turns = each(-2..=2)
-  west =
-    waypoint_at(pass, noon_ms + 1, Degrees.units(300_000_000) + Degrees.units(360_000_000) * turns)
+  west = waypoint_at(
+    pass,
+    noon_ms + 1,
+    Degrees.units(300_000_000) + Degrees.units(360_000_000) * turns,
+    6,
+  )
   expect (F64(west.azimuth_deg) - (270.0 + 360.0 * F64(turns))).abs() < 0.01
+}
+
+test nearest {
+  74.245_597, 1   => 74.2
+  52.392_056, 1   => 52.4
+  -0.171_317, 3   => -0.171
+  -0.02, 1        => 0
+  359.98, 1       => 360
+  1.234_567_89, 6 => 1.234_568
+  1.234_567_89, 5 => 1.234_57
+
+  // Each of these is a tie at six places, but not before.
+  0.149_999_9, 1  => 0.1
+  0.250_000_1, 1  => 0.3
+  -0.149_999_9, 1 => -0.1
+  -0.250_000_1, 1 => -0.3
+  1.000_014_6, 5  => 1.000_01
 }
 
 test "the bound is never below the real error, and is close to it" (

@@ -62,7 +62,7 @@ fn read_plan(file: Path, site: sky.Site, limits: Limits) -> Plan {
   // The plan is the one for the file's track, this site and these limits, with nothing changed.
   claim if succeeds {
     any io.read_text(path, _) returned text {
-      path == file and result == fit.plan_within(sky.Pass.new(track.parse(text), site), limits)
+      path == file and result == fit.plan_within(sky.Pass.new(track.parse(text), site), limits, 6)
     }
   }
 
@@ -70,7 +70,7 @@ fn read_plan(file: Path, site: sky.Site, limits: Limits) -> Plan {
     fail Failure.bad_input("can't use the track: {e}")
   }
 
-  fit.plan_within(pass, limits) catch e { fail Failure.cannot_follow("{e}") }
+  fit.plan_within(pass, limits, 6) catch e { fail Failure.cannot_follow("{e}") }
 }
 
 fn print_plan(chosen: Plan) {

@@ -1,6 +1,6 @@
 // A plain model of the sky, from the textbook's spherical trigonometry, and passes to try on it.
 // It calls none of the program's geometry, so that one slip can't change both.
-import ./interpolation { Waypoint }
+import ./interpolation { Decimals, Waypoint }
 import ./mount_limits { Limits }
 import ./sky
 import ./track
@@ -88,27 +88,55 @@ pub fn Scene.worst_error(self, from: Waypoint, to: Waypoint, steps: Int) -> F64 
   worst
 }
 
-fn Scene.is_on_target(self, waypoint: Waypoint) -> Bool {
+// Whether the mount points at the target, to within one in the last decimal place. With fewer than
+// six, the model is also close enough to tell that each angle was rounded to the nearest.
+fn Scene.is_on_target(self, waypoint: Waypoint, decimals: Decimals) -> Bool {
   mount = sky.Angles { azimuth: F64(waypoint.azimuth_deg), altitude: F64(waypoint.altitude_deg) }
-  separation(mount, @target_at(waypoint.time_ms)) < 0.000_001
+  target = @target_at(waypoint.time_ms)
+  step = 1.0 / F64(10.pow(decimals))
+  if separation(mount, target) >= step { return false }
+  if decimals == 6 { return true }
+
+  // The model and the program differ by far less than this, on the sky.
+  slack = 0.000_000_1
+  is_flipped = mount.altitude > 90.0
+  altitude = if is_flipped { 180.0 - mount.altitude } else { mount.altitude }
+  turn = (mount.azimuth - target.azimuth + 90.0).floor_mod(180.0) - 90.0
+  (altitude - target.altitude).abs() <= step / 2.0 + slack
+    and (turn.abs() - step / 2.0) * cos(target.altitude) <= slack
 }
 
 // Checks the waypoints of a plan with no limits, and its reported error, against the model.
-pub fn Scene.expect_followed(self, waypoints: [Waypoint], reported_error: F64) {
+pub fn Scene.expect_followed(
+  self,
+  waypoints: [Waypoint],
+  reported_error: F64,
+  decimals: Decimals = 6,
+) {
   expect 0 <= waypoints[0].azimuth_deg <= 360
   for waypoint in waypoints {
-    expect @is_on_target(waypoint)
+    expect @is_on_target(waypoint, decimals)
     expect -90 <= waypoint.altitude_deg <= 90
   }
 
-  @expect_in_view(waypoints, reported_error)
+  @expect_in_view(waypoints, reported_error, decimals)
 }
 
 // The part of that check which holds however a plan was fitted.
-pub fn Scene.expect_in_view(self, waypoints: [Waypoint], reported_error: F64) {
+pub fn Scene.expect_in_view(
+  self,
+  waypoints: [Waypoint],
+  reported_error: F64,
+  decimals: Decimals = 6,
+) {
   expect waypoints[0].time_ms == @points[0].time_ms
   expect waypoints[waypoints.size - 1].time_ms == @points[@points.size - 1].time_ms
-  expect @is_on_target(waypoints[0]) and @is_on_target(waypoints[waypoints.size - 1])
+  expect @is_on_target(waypoints[0], decimals)
+  expect @is_on_target(waypoints[waypoints.size - 1], decimals)
+  for waypoint in waypoints {
+    expect waypoint.azimuth_deg.units % 10.pow(6 - decimals) == 0
+    expect waypoint.altitude_deg.units % 10.pow(6 - decimals) == 0
+  }
 
   var real = 0.0
   for i in 1..waypoints.size {

@@ -1,5 +1,5 @@
 // Chooses the waypoints for a pass.
-import ./interpolation { Degrees, Waypoint, error_bound, waypoint_at }
+import ./interpolation { Decimals, Degrees, Waypoint, error_bound, waypoint_at }
 import ./sky { Pass }
 import ./track { UnixMs }
 
@@ -7,8 +7,14 @@ import ./track { UnixMs }
 // of the Earth, which differs from mean sidereal time by UTC by up to 0.009 degrees.
 const aim: Degrees = 0.09
 
+// The waypoints are rounded to `decimals` places as they're chosen, so the worst error counts that.
 // A plan that's flipped goes over the top, with its altitudes beyond the zenith.
-pub data Plan { waypoints: List<Waypoint>, worst_error: Degrees, is_flipped: Bool = false }
+pub data Plan {
+  waypoints: List<Waypoint>,
+  decimals: Decimals,
+  worst_error: Degrees,
+  is_flipped: Bool = false,
+}
 
 // Even waypoints that are a millisecond apart can't follow the target from this time.
 pub data TooFast { time_ms: UnixMs }
@@ -19,22 +25,23 @@ pub TooFast is Shown {
   }
 }
 
-fn is_within_aim(pass: Pass, from: Waypoint, gap_ms: Int) -> Bool {
-  error_bound(pass, from, waypoint_at(pass, from.time_ms + gap_ms, from.azimuth_deg)) <= aim
+fn is_within_aim(pass: Pass, from: Waypoint, gap_ms: Int, decimals: Decimals) -> Bool {
+  error_bound(pass, from, waypoint_at(pass, from.time_ms + gap_ms, from.azimuth_deg, decimals))
+    <= aim
 }
 
 // Proposes the gap after `from`, by doubling it until it misses the aim and then narrowing in. So
 // gaps are long where the axes turn steadily, and short where the azimuth swings.
-fn next_gap_ms(pass: Pass, from: Waypoint, until_ms: UnixMs) -> Int {
+fn next_gap_ms(pass: Pass, from: Waypoint, until_ms: UnixMs, decimals: Decimals) -> Int {
   require from.time_ms < until_ms
   claim 1 <= result <= until_ms - from.time_ms
-  claim result == 1 or is_within_aim(pass, from, result)
+  claim result == 1 or is_within_aim(pass, from, result, decimals)
 
   left_ms = until_ms - from.time_ms
   var good = 1, too_long = 1
   while good == too_long and good < left_ms {
     too_long = min(2 * good, left_ms)
-    if is_within_aim(pass, from, too_long) { good = too_long }
+    if is_within_aim(pass, from, too_long, decimals) { good = too_long }
   }
 
   // The last percent of a gap isn't worth the search.
@@ -42,28 +49,40 @@ fn next_gap_ms(pass: Pass, from: Waypoint, until_ms: UnixMs) -> Int {
     invariant 1 <= good <= too_long <= left_ms
 
     middle = (good + too_long) / 2
-    if is_within_aim(pass, from, middle) { good = middle } else { too_long = middle }
+    if is_within_aim(pass, from, middle, decimals) { good = middle } else { too_long = middle }
   }
 
   good
 }
 
 // The waypoint on the target that comes after `from`, and no later than `until_ms`.
-pub fn next_waypoint(pass: Pass, from: Waypoint, until_ms: UnixMs) -> Waypoint {
+pub fn next_waypoint(pass: Pass, from: Waypoint, until_ms: UnixMs, decimals: Decimals) -> Waypoint {
   claim from.time_ms < result.time_ms <= until_ms
 
-  waypoint_at(pass, from.time_ms + next_gap_ms(pass, from, until_ms), from.azimuth_deg)
+  waypoint_at(
+    pass,
+    from.time_ms + next_gap_ms(pass, from, until_ms, decimals),
+    from.azimuth_deg,
+    decimals,
+  )
 }
 
-spec fn is_sound_move(pass: Pass, from: Waypoint, to: Waypoint, worst_error: Degrees) -> Bool {
+spec fn is_sound_move(
+  pass: Pass,
+  from: Waypoint,
+  to: Waypoint,
+  worst_error: Degrees,
+  decimals: Decimals,
+) -> Bool {
   pass.start_ms <= from.time_ms < to.time_ms <= pass.end_ms
-    and to == waypoint_at(pass, to.time_ms, from.azimuth_deg)
+    and to == waypoint_at(pass, to.time_ms, from.azimuth_deg, decimals)
     and error_bound(pass, from, to) <= worst_error
 }
 
-spec fn misses_in_one_ms(pass: Pass, from: Waypoint) -> Bool {
+spec fn misses_in_one_ms(pass: Pass, from: Waypoint, decimals: Decimals) -> Bool {
   pass.start_ms <= from.time_ms < pass.end_ms
-    and error_bound(pass, from, waypoint_at(pass, from.time_ms + 1, from.azimuth_deg)) > 0.09
+    and error_bound(pass, from, waypoint_at(pass, from.time_ms + 1, from.azimuth_deg, decimals))
+      > 0.09
 }
 
 pub spec fn spans(pass: Pass, waypoints: [Waypoint]) -> Bool {
@@ -84,7 +103,7 @@ pub spec fn is_sound(pass: Pass, plan: Plan) -> Bool {
     }
 }
 
-pub fn choose(pass: Pass) -> Plan {
+pub fn choose(pass: Pass, decimals: Decimals) -> Plan {
   claim if succeeds { is_sound(pass, result) }
 
   // The times rise strictly, from the track's start to its end.
@@ -106,10 +125,14 @@ pub fn choose(pass: Pass) -> Plan {
 
   // Each waypoint is the path's own at its time, and its azimuth carries on from the one before.
   claim if succeeds {
-    result.waypoints[0] == waypoint_at(pass, pass.start_ms, 180)
+    result.waypoints[0] == waypoint_at(pass, pass.start_ms, 180, decimals)
       and every i in 1..result.waypoints.size {
-        result.waypoints[i]
-          == waypoint_at(pass, result.waypoints[i].time_ms, result.waypoints[i - 1].azimuth_deg)
+        result.waypoints[i] == waypoint_at(
+          pass,
+          result.waypoints[i].time_ms,
+          result.waypoints[i - 1].azimuth_deg,
+          decimals,
+        )
       }
   }
 
@@ -128,25 +151,25 @@ pub fn choose(pass: Pass) -> Plan {
   // A track is refused only if the millisecond that's named has a bound of over 0.09 degrees.
   claim if fails TooFast(refusal) {
     any near: Degrees {
-      misses_in_one_ms(pass, waypoint_at(pass, refusal.time_ms, near))
+      misses_in_one_ms(pass, waypoint_at(pass, refusal.time_ms, near, decimals), decimals)
     }
   }
 
-  var from = waypoint_at(pass, pass.start_ms, near_azimuth: 180)
+  var from = waypoint_at(pass, pass.start_ms, near_azimuth: 180, decimals: decimals)
   var waypoints: List<Waypoint> = [from], worst_error: Degrees = 0
   spec var near: Degrees = 180
   while from.time_ms < pass.end_ms {
     invariant waypoints.size >= 1 and from == waypoints[waypoints.size - 1]
 
     // This names the azimuth that the claim about a refusal says there is.
-    invariant from == waypoint_at(pass, from.time_ms, near)
+    invariant from == waypoint_at(pass, from.time_ms, near, decimals)
 
     // Every move so far keeps all the rules, and a larger worst error can't undo that.
     invariant every i in 1..waypoints.size {
-      is_sound_move(pass, waypoints[i - 1], waypoints[i], worst_error)
+      is_sound_move(pass, waypoints[i - 1], waypoints[i], worst_error, decimals)
     }
 
-    to = next_waypoint(pass, from, pass.end_ms)
+    to = next_waypoint(pass, from, pass.end_ms, decimals)
     error = error_bound(pass, from, to)
     if error > aim { fail TooFast { time_ms: from.time_ms } }
 
@@ -156,11 +179,11 @@ pub fn choose(pass: Pass) -> Plan {
     from = to
   }
 
-  Plan { waypoints, worst_error }
+  Plan { waypoints, decimals, worst_error }
 }
 
 // The plan through waypoints that may lie off the target, or none if a move misses the aim.
-pub fn through(pass: Pass, take waypoints: List<Waypoint>) -> Plan? {
+pub fn through(pass: Pass, take waypoints: List<Waypoint>, decimals: Decimals) -> Plan? {
   proved require spans(pass, waypoints)
   claim if result is some(plan) { plan.waypoints == old waypoints and is_sound(pass, plan) }
 
@@ -170,5 +193,5 @@ pub fn through(pass: Pass, take waypoints: List<Waypoint>) -> Plan? {
     if worst_error > aim { return none }
   }
 
-  Plan { waypoints, worst_error }
+  Plan { waypoints, decimals, worst_error }
 }

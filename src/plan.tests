@@ -3,9 +3,9 @@ import ./model { meridian, noon_ms, point }
 import ./track
 
 // Plans a scene, and checks the plan against the model.
-fn checked_plan(scene: model.Scene) -> Plan {
-  plan = choose(scene.pass())
-  scene.expect_followed(plan.waypoints, F64(plan.worst_error))
+fn checked_plan(scene: model.Scene, decimals: Decimals = 6) -> Plan {
+  plan = choose(scene.pass(), decimals)
+  scene.expect_followed(plan.waypoints, F64(plan.worst_error), decimals)
   plan
 }
 
@@ -101,14 +101,49 @@ test "a move of one millisecond leaves room for the Earth's true turn too" {
 
 test "a move of one millisecond that would use that room is refused" {
   scene = across_zenith_in_one_ms(each(0.090_1, 0.098, 0.101))
-  expect choose(scene.pass()) fails TooFast { time_ms: noon_ms }
+  expect choose(scene.pass(), 6) fails TooFast { time_ms: noon_ms }
 }
 
 test "a waypoint that's off the target counts in the error, up to the aim" {
   pass = model.scene([point(0, meridian, 10.0), point(2, meridian, 10.0)]).pass()
-  var waypoints: List<Waypoint> = [0, 1, 2].map(ms => waypoint_at(pass, noon_ms + ms, 180))
+  var waypoints: List<Waypoint> = [0, 1, 2].map(ms => waypoint_at(pass, noon_ms + ms, 180, 6))
   waypoints[1].altitude_deg += 0.089
-  expect through(pass, waypoints) is some(plan) and 0.089 <= plan.worst_error <= 0.09
+  expect through(pass, waypoints, 6) is some(plan) and 0.089 <= plan.worst_error <= 0.09
   waypoints[1].altitude_deg += 0.001_001
-  expect through(pass, waypoints) is none
+  expect through(pass, waypoints, 6) is none
+}
+
+// ## Fewer decimal places
+
+test "any track is followed within a tenth of a degree, however it's rounded" (
+  recipe: model.Recipe,
+  decimals: Decimals,
+) {
+  _ = checked_plan(recipe.scene(), 1)
+  _ = checked_plan(recipe.scene(), decimals)
+}
+
+test "tenths and hundredths follow a star or a satellite however close it comes to the zenith" {
+  miss = each(0.0, 1e-9, 0.001, -0.05, 0.09, 0.1, -0.5, 3.0)
+  scene = each(model.star(miss), model.satellite(miss))
+  plan = checked_plan(scene, each(1, 2))
+  expect plan.waypoints.size < 40 and plan.worst_error <= 0.09
+}
+
+test "rounding a six-place plan to tenths would lose the target, so they get their own" {
+  scene = model.star(3.0)
+  cheap = checked_plan(scene).waypoints.map(waypoint => Waypoint {
+    ..waypoint,
+    altitude_deg: waypoint.altitude_deg.round(1, :half_even) else panic("it's small"),
+  })
+
+  errors = List.filled_by(cheap.size - 1, i => scene.worst_error(cheap[i], cheap[i + 1], 101))
+  expect errors.any(error => error > 0.1)
+  _ = checked_plan(scene, 1)
+}
+
+test "a move of one millisecond is refused if rounding takes it past the aim" {
+  scene = across_zenith_in_one_ms(0.06)
+  expect checked_plan(scene, 2).waypoints.size == 2
+  expect choose(scene.pass(), 1) fails TooFast { time_ms: noon_ms }
 }

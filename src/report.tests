@@ -3,12 +3,12 @@ const second = Waypoint { time_ms: 500, azimuth_deg: -0.25, altitude_deg: 80 }
 const third = Waypoint { time_ms: 2500, azimuth_deg: 20, altitude_deg: -0.000_001 }
 
 test "the summary has the error and the fastest swing in either direction" {
-  expect summary(Plan { waypoints: [first, second], worst_error: 0.089_123 })
+  expect summary(Plan { waypoints: [first, second], decimals: 6, worst_error: 0.089_123 })
     == "Waypoints: 2\nWorst expected error: 0.089123 degrees\nFastest azimuth rate: 20.500 degrees a second"
 }
 
 test "the summary warns of waypoints below the horizon" {
-  expect summary(Plan { waypoints: [first, second, third], worst_error: 0.05 })
+  expect summary(Plan { waypoints: [first, second, third], decimals: 6, worst_error: 0.05 })
     .ends_with("20.500 degrees a second\nWarning: 1 waypoint is below the horizon")
 }
 
