@@ -1,6 +1,5 @@
 // Waypoints, and how far from the true path a mount strays when it moves each axis at a steady rate
 // from one to the next.
-import json { Json }
 import ./sky { Pass }
 import ./track { UnixMs }
 
@@ -12,7 +11,6 @@ pub type Decimals = Int where 1 <= it <= 6, "must be 1 to 6"
 
 // The azimuth carries on past 360 and below 0, so a straight line never goes the long way around.
 pub data Waypoint { time_ms: UnixMs, azimuth_deg: Degrees, altitude_deg: Degrees }
-pub Waypoint is Json
 
 fn rounded(degrees: F64, rounding: Round) -> Degrees {
   Degrees.from_float(degrees, rounding) else panic("an angle on the path is finite")
@@ -24,6 +22,15 @@ fn nearest(degrees: F64, decimals: Decimals) -> Degrees {
   // Rounding to six places first could turn an angle into a tie, and so round it twice. Cutting it
   // to six never takes it back across one.
   rounded(degrees, :down).round(decimals, :half_up) else panic("an angle is far from overflowing")
+}
+
+// An angle as it's printed and sent. This only drops zeros, since rounding here would move the
+// mount off the plan that was checked.
+pub fn angle_text(angle: Degrees, decimals: Decimals) -> Text {
+  require angle.round(decimals, :down) == angle
+
+  text = angle.text()
+  text[..text.size - (Degrees.places - decimals)]
 }
 
 // The waypoint nearest the true path at that time, of those with that many decimal places. Its

@@ -37,6 +37,16 @@ test nearest {
   1.000_014_6, 5  => 1.000_01
 }
 
+test "an angle's text has just its places, and reads back as the angle" (
+  thousandths: i32,
+  decimals: Decimals,
+) {
+  angle = nearest(F64(thousandths) / 1000.0 / 7.0, decimals)
+  text = angle_text(angle, decimals)
+  expect text.cut('.').1?.size == decimals and Degrees.read(text) == angle
+  expect text.starts_with("-") == (angle < 0)
+}
+
 test "the bound is never below the real error, and is close to it" (
   recipe: model.Recipe,
   start: u8,

@@ -1,6 +1,6 @@
-// keyhole plan TRACK --lat DEGREES --lon DEGREES [LIMITS]
+// keyhole plan TRACK --lat DEGREES --lon DEGREES [--decimals N] [LIMITS]
 // keyhole send TRACK --lat DEGREES --lon DEGREES --mount URL --batch-size N --requests N --per TIME
-//   [LIMITS]
+//   [--decimals N] [LIMITS]
 import cli
 import client
 import io
@@ -10,6 +10,7 @@ import system
 import web
 import ./batches
 import ./fit
+import ./interpolation { Decimals }
 import ./mount
 import ./mount_limits { Limits }
 import ./plan { Plan }
@@ -27,6 +28,7 @@ claim never uses mount.stream except [send_plan]
 data Options {
   latitude: sky.Latitude,    // the site's latitude, with north positive
   longitude: sky.Longitude,  // the site's longitude, with east positive
+  decimals: Decimals = 6,    // how many decimal places each angle has, from 1 to 6
   limits: Limits,
   command: Command,
 }
@@ -45,7 +47,10 @@ data Controller {
 Controller is cli.Cli { url as "--mount URL", per as "--per TIME" }
 
 Options is cli.Cli {
-  latitude as "--lat DEGREES", longitude as "--lon DEGREES", command as "COMMAND"
+  latitude as "--lat DEGREES",
+  longitude as "--lon DEGREES",
+  decimals as "--decimals N",
+  command as "COMMAND"
 }
 
 // The ways that a run can fail. Each one holds the message for the user.
@@ -58,11 +63,12 @@ table exit_code(failure: Failure) -> u8 {
   :perhaps_taken(_) => 4
 }
 
-fn read_plan(file: Path, site: sky.Site, limits: Limits) -> Plan {
-  // The plan is the one for the file's track, this site and these limits, with nothing changed.
+fn read_plan(file: Path, site: sky.Site, limits: Limits, decimals: Decimals) -> Plan {
+  // The plan is the one for the file's track, this site and these options, with nothing changed.
   claim if succeeds {
     any io.read_text(path, _) returned text {
-      path == file and result == fit.plan_within(sky.Pass.new(track.parse(text), site), limits, 6)
+      path == file
+        and result == fit.plan_within(sky.Pass.new(track.parse(text), site), limits, decimals)
     }
   }
 
@@ -70,17 +76,17 @@ fn read_plan(file: Path, site: sky.Site, limits: Limits) -> Plan {
     fail Failure.bad_input("can't use the track: {e}")
   }
 
-  fit.plan_within(pass, limits, 6) catch e { fail Failure.cannot_follow("{e}") }
+  fit.plan_within(pass, limits, decimals) catch e { fail Failure.cannot_follow("{e}") }
 }
 
 fn print_plan(chosen: Plan) {
   // Each waypoint gets one row, in order.
   claim io.printed()
     == "{report.csv_header}\n".bytes
-      + chosen.waypoints.flat_map(waypoint => "{report.csv_row(waypoint)}\n".bytes)
+      + chosen.waypoints.flat_map(waypoint => "{report.csv_row(waypoint, chosen.decimals)}\n".bytes)
 
   Console.print(report.csv_header)
-  for waypoint in chosen.waypoints { Console.print(report.csv_row(waypoint)) }
+  for waypoint in chosen.waypoints { Console.print(report.csv_row(waypoint, chosen.decimals)) }
   io.print_error(report.summary(chosen))
 }
 
@@ -96,8 +102,9 @@ fn failure_of(stopped: mount.Stopped, batch_count: Int) -> Failure {
 
 fn send_plan(chosen: Plan, controller: Controller, address: web.Site, edit last_wait: Duration) {
   // The whole plan is streamed, in batches that fit and under the controller's own limit.
-  claim before mount.stream(_, limit, sent, _) {
+  claim before mount.stream(_, limit, sent, decimals, _) {
     sent.flat_map(batch => batch) == chosen.waypoints
+      and decimals == chosen.decimals
       and sent.all(batch => batch.size <= controller.batch_size)
       and limit.requests == controller.requests
       and limit.per == controller.per
@@ -111,7 +118,7 @@ fn send_plan(chosen: Plan, controller: Controller, address: web.Site, edit last_
 
   // The stream reports its own failures, so the client needn't log them too.
   with Http = client.new_pool(quiet: true) {
-    mount.stream(address, limit, parts, edit last_wait) catch stopped {
+    mount.stream(address, limit, parts, chosen.decimals, edit last_wait) catch stopped {
       fail failure_of(stopped, parts.size)
     }
   }
@@ -123,18 +130,19 @@ fn controller_address(controller: Controller) -> web.Site {
   web.site(url) catch e { fail Failure.bad_input("--mount: {e}") }
 }
 
-// The plan was read for the track, the site and the limits that the observer gave.
+// The plan was read for the track, the site, the limits and the places that the observer gave.
 spec fn is_plan_for(options: Options, chosen: Plan) -> Bool {
   file = match options.command {
     :plan(named) | :send(named, _) => named
   }
 
-  any read_plan(path, site, limits) returned planned {
+  any read_plan(path, site, limits, decimals) returned planned {
     planned == chosen
       and path == file.path()
       and site.latitude == options.latitude
       and site.longitude == options.longitude
       and limits == options.limits
+      and decimals == options.decimals
   }
 }
 
@@ -156,10 +164,11 @@ fn run(options: Options, edit last_wait: Duration) {
 
   site = sky.Site { latitude: options.latitude, longitude: options.longitude }
   match options.command {
-    :plan(file) => print_plan(read_plan(file.path(), site, options.limits))
+    :plan(file) => print_plan(read_plan(file.path(), site, options.limits, options.decimals))
     :send(file, controller) => {
       address = controller_address(controller)
-      send_plan(read_plan(file.path(), site, options.limits), controller, address, edit last_wait)
+      chosen = read_plan(file.path(), site, options.limits, options.decimals)
+      send_plan(chosen, controller, address, edit last_wait)
     }
   }
 }
@@ -191,7 +200,7 @@ fn main() -> u8 {
   claim if result == 0 { run returned _ or cli.report returned 0 }
   claim if result == 1 or result == 2 { mount.stream never called }
   claim if result == 3 {
-    any mount.stream(_, _, _, _) failed stopped { stopped.outcome is :not_taken }
+    any mount.stream(_, _, _, _, _) failed stopped { stopped.outcome is :not_taken }
   }
 
   // No wait outlasts the run. Each is slept through, unless the limiter has given a turn since.
@@ -200,7 +209,7 @@ fn main() -> u8 {
   }
 
   // Staying comes after every request and after the news, and the run alone decides the exit code.
-  claim before mount.stream(_, _, _, _) { stay_for never called }
+  claim before mount.stream(_, _, _, _, _) { stay_for never called }
   claim before stay_for(_) { run returned _ or io.report returned _ }
   claim if run returned _ { result == 0 }
   claim every run(_, _) failed failure { result == exit_code(failure) }

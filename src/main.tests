@@ -1,11 +1,11 @@
 // These tests run the real main on a simulated machine.
-import json
+import json { Json }
 import time
 import server/scenarios {
   CommandResult, FakeResponse, PeerRequest, Peers, becomes_true, peer_address, run_command,
   set_peer, start_command, write_file,
 }
-import ./interpolation { Degrees, Waypoint }
+import ./interpolation { Decimals, Degrees, Waypoint }
 import ./model
 import ./sky
 
@@ -324,6 +324,9 @@ test "the widest limits are allowed" {
 
 // ## Sending
 
+data Received { time_ms: Int, azimuth_deg: Degrees, altitude_deg: Degrees }
+Received is Json
+
 // A controller that takes `send_command`'s limits, and has room for `capacity` waypoints.
 shared type FakeMount {
   waypoints: List<Waypoint> = [],
@@ -338,7 +341,7 @@ FakeMount is Peers {
     @request_times.push(now)
     expect @request_times.count(at => now - at <= 1s) <= 2
 
-    batch = json.parse(request.body).at("waypoints").decode<List<Waypoint>>() catch _ {
+    batch = json.parse(request.body).at("waypoints").decode<List<Received>>() catch _ {
       panic("the body isn't a batch")
     }
 
@@ -347,7 +350,14 @@ FakeMount is Peers {
       return FakeResponse { status: 409, body: "full" }
     }
 
-    @waypoints.append(batch)
+    for got in batch {
+      @waypoints.push(Waypoint {
+        time_ms: got.time_ms,
+        azimuth_deg: got.azimuth_deg,
+        altitude_deg: got.altitude_deg,
+      })
+    }
+
     FakeResponse { status: 202 }
   }
 }
@@ -508,6 +518,146 @@ test "whatever fails, no waypoint is repeated or skipped, and the observer is to
       3 => expect got.size == confirmed < planned.size
       else => expect confirmed <= got.size <= confirmed + 4
     }
+  })
+}
+
+// ## Fewer decimal places
+
+test "angles are rounded to the places that are asked for, and printed with just that many" {
+  (rows, decimals, first, last) = each(
+    (one_second, 1, "01:00:00.000Z,74.2,52.4", "01:00:01.000Z,73.2,52.0"),
+    (through_north, 3, "04:14:00.000Z,0.161,58.920", "04:16:00.000Z,-0.171,58.920"),
+    (one_second, 6, "01:00:00.000Z,74.245597,52.392056", "01:00:01.000Z,73.219397,52.009398"),
+    // Zero has no minus sign.
+    (
+      through_north.replace("16:00", "15:05"),
+      1,
+      "04:14:00.000Z,0.2,58.9",
+      "04:15:05.000Z,0.0,58.9",
+    ),
+    // A first azimuth that rounds up to 360 stays there.
+    (
+      through_north.replace("14:00", "15:05"),
+      1,
+      "04:15:05.000Z,360.0,58.9",
+      "04:16:00.000Z,359.8,58.9",
+    ),
+  )
+  with_tool(() => {
+    outcome = run_command("plan {from_washington(rows)} --decimals {decimals}")
+    expect outcome.exit_code == 0
+    expect outcome.stdout
+      == "time,azimuth_deg,altitude_deg\n2027-07-15T{first}\n2027-07-15T{last}\n"
+  })
+}
+
+test "a plan that goes over the top has the places that are asked for too" {
+  options = "--min-az 0 --max-az 360 --max-alt 180 --decimals 2"
+  with_tool(() => {
+    outcome = run_command("plan {from_washington(through_north)} {options}")
+    expect outcome.exit_code == 0 and outcome.stderr.ends_with(over_the_top)
+    expect outcome.stdout.lines()[1..] == [
+      "2027-07-15T04:14:00.000Z,180.16,121.08",
+      "2027-07-15T04:16:00.000Z,179.83,121.08",
+    ]
+  })
+}
+
+test "six places are the same as leaving the option out" {
+  with_tool(() => {
+    expect run_command("{plan_overhead} --decimals 6") == run_command(plan_overhead)
+  })
+}
+
+test "the limits judge the angles as they're rounded" {
+  // Six places keep each of these.
+  (limit, second, need) = each(
+    ("--max-alt 52.395", 0, "--max-alt 52.400000"),
+    ("--min-alt 52.005", 1, "--min-alt 52.000000"),
+    ("--max-alt-rate 0.39", 0, "--max-alt-rate 0.400000"),
+    ("--min-az 73.21 --max-az 360", 1, "--min-az 73.200000"),
+  )
+  with_tool(() => {
+    command = "plan {from_washington(one_second)}"
+    expect run_command("{command} {limit}").exit_code == 0
+    expect run_command("{command} {limit} --decimals 1") == CommandResult {
+      exit_code: 1,
+      stderr: "keyhole: the track doesn't fit the mount: at 2027-07-15T01:00:0{second}.000Z it needs {need}\n",
+    }
+
+    // Only tenths keep these.
+    expect run_command("{command} --max-az 74.2 --min-az 0 --max-az-rate 1 --decimals 1")
+      == run_command("{command} --decimals 1")
+  })
+}
+
+test "the number of places has to be from 1 to 6" {
+  value = each("0", "7", "-1", "1.5", "two", "99999999999999999999")
+  with_tool(() => {
+    for command in [plan_overhead, send_command("overhead.csv")] {
+      outcome = run_command("{command} --decimals {value}")
+      expect outcome.exit_code == 2
+        and outcome.stdout == ""
+        and outcome.stderr.contains("--decimals")
+    }
+
+    expect Peers.request_times.is_empty()
+  })
+}
+
+test "the help describes the number of places" {
+  with_tool(() => {
+    expect run_command(each("--help", "plan --help", "send --help")).stdout.contains("--decimals N")
+  })
+}
+
+shared type RecordingMount { bodies: List<Text> = [] }
+
+RecordingMount is Peers {
+  fn respond(edit self, request: PeerRequest) -> FakeResponse {
+    @bodies.push("{request.body}")
+    FakeResponse {}
+  }
+}
+
+fn one_batch() -> Text {
+  "--mount {peer_address("mount")} --batch-size 100 --requests 10 --per 1s"
+}
+
+test "angles are sent as numbers with just the places that are asked for"
+    with Peers = RecordingMount {} {
+  with_tool(() => {
+    expect run_command("send {from_washington(one_second)} --decimals 1 {one_batch()}").exit_code
+      == 0
+    expect Peers.bodies == [
+      `{"waypoints":[{"time_ms":1815613200000,"azimuth_deg":74.2,"altitude_deg":52.4},{"time_ms":1815613201000,"azimuth_deg":73.2,"altitude_deg":52.0}]}`,
+    ]
+  })
+}
+
+test "the controller gets the very digits that are printed, however the plan was fitted"
+    with Peers = RecordingMount {} {
+  decimals: Decimals = each(1..=6)
+  limits = each("", "--max-az-rate 2 --max-alt-rate 2 --min-az 0 --max-az 360 --max-alt 180")
+  scene = model.star(0.01)
+  with_tool(() => {
+    options = "{scene_arguments(scene)} --decimals {decimals} {limits}".trim()
+    planned = run_command("plan {options}")
+    waypoints = printed_waypoints(planned.stdout)
+    scene.expect_in_view(waypoints, printed_error(planned.stderr), decimals)
+
+    var objects = List<Text>()
+    for i, line in planned.stdout.lines()[1..] {
+      [_, azimuth, altitude] = line.split(',').list() else panic("not a row")
+      expect [azimuth, altitude].all(angle => angle.cut('.').1?.size == decimals)
+      objects.push(
+        "\{\"time_ms\":{waypoints[i].time_ms},\"azimuth_deg\":{azimuth},\"altitude_deg\":{altitude}}"
+      )
+    }
+
+    expect run_command("send {options} {one_batch()}")
+      == CommandResult { stdout: "{planned.stderr}Batch 1 of 1 accepted\n" }
+    expect Peers.bodies == ["\{\"waypoints\":[{objects.join(",")}]}"]
   })
 }
 

@@ -1,9 +1,10 @@
 // The mount controller's HTTP interface.
-import json { Json }
+import json { Json, RawJson }
 import rate_limit
 import time
 import web
-import ./interpolation { Waypoint }
+import ./interpolation { Decimals, Degrees, Waypoint, angle_text }
+import ./track { UnixMs }
 
 pub type RequestCount = Int where it >= 1, "must be at least 1"
 pub type Period = Duration where 0s < it <= 8760h, "must be over 0 and at most a year"
@@ -21,12 +22,34 @@ fn Limit.spacing(self) -> Period {
 
 locked port Turns = rate_limit.Limiter
 
-data Body { waypoints: List<Waypoint> }
+// The angles are JSON numbers that are already written out, so that they keep their trailing zeros.
+data SentWaypoint { time_ms: UnixMs, azimuth_deg: RawJson, altitude_deg: RawJson }
+data Body { waypoints: List<SentWaypoint> }
 Body is Json
+
+fn json_number(angle: Degrees, decimals: Decimals) -> RawJson {
+  RawJson.read_json(angle_text(angle, decimals)) else panic("an angle's text is a number")
+}
+
+fn body_of(batch: [Waypoint], decimals: Decimals) -> Body {
+  claim result.waypoints.size == batch.size and every i, sent in result.waypoints {
+    sent.time_ms == batch[i].time_ms
+      and identical(sent.azimuth_deg, json_number(batch[i].azimuth_deg, decimals))
+      and identical(sent.altitude_deg, json_number(batch[i].altitude_deg, decimals))
+  }
+
+  Body {
+    waypoints: batch.map(waypoint => SentWaypoint {
+      time_ms: waypoint.time_ms,
+      azimuth_deg: json_number(waypoint.azimuth_deg, decimals),
+      altitude_deg: json_number(waypoint.altitude_deg, decimals),
+    }),
+  }
+}
 
 // With `status_only` the client never repeats a request by itself, which would bypass the limit.
 // `truncate_body` makes it wait for slow headers, which may hold a Retry-After.
-fn post(api: web.Client, batch: [Waypoint]) -> web.SendResult {
+fn post(api: web.Client, batch: [Waypoint], decimals: Decimals) -> web.SendResult {
   claim web.Http.send.calls.size <= 1
   claim last web.Client.send returned answer and identical(answer, result)
 
@@ -34,10 +57,10 @@ fn post(api: web.Client, batch: [Waypoint]) -> web.SendResult {
   claim before web.Client.send(_, _, request) {
     request.method == "POST"
       and request.body is :json(sent)
-      and sent == json.encode(Body { waypoints: copy batch })
+      and sent == json.encode(body_of(batch, decimals))
   }
 
-  body = json.encode(Body { waypoints: copy batch })
+  body = json.encode(body_of(batch, decimals))
   request = web.Request {
     method: "POST",
     body: :json(body),
@@ -114,7 +137,7 @@ const reconnect_waits = [1s, 2s, 4s, 8s]
 // After each request so far, the limiter was paused for the spacing and for any wait that was asked
 // for.
 spec fn is_held_back(limit: Limit) -> Bool {
-  after post(_, _) returned sent {
+  after post(_, _, _) returned sent {
     Turns.pause(limit.spacing()) called and any requested_wait(answer, its_limit) returned wait {
       identical(answer, sent)
         and its_limit == limit
@@ -131,9 +154,15 @@ spec fn is_only_wait_left(last_wait: Duration) -> Bool {
 }
 
 // Returns once the controller has accepted the batch.
-fn deliver(api: web.Client, limit: Limit, batch: [Waypoint], edit last_wait: Duration) {
+fn deliver(
+  api: web.Client,
+  limit: Limit,
+  batch: [Waypoint],
+  decimals: Decimals,
+  edit last_wait: Duration,
+) {
   // Every request has a turn of its own.
-  claim before post(_, _) {
+  claim before post(_, _, _) {
     last rate_limit.wait_for_turn returned _
       and post.calls.size < rate_limit.wait_for_turn.calls.size
   }
@@ -141,24 +170,26 @@ fn deliver(api: web.Client, limit: Limit, batch: [Waypoint], edit last_wait: Dur
   // The limiter is held back after every request, before this call ends or asks for another turn.
   claim is_held_back(limit)
   claim before rate_limit.wait_for_turn(_, _) { is_held_back(limit) }
-  claim before post(_, _) {
-    after post(_, _) returned _ { rate_limit.wait_for_turn returned _ }
+  claim before post(_, _, _) {
+    after post(_, _, _) returned _ { rate_limit.wait_for_turn returned _ }
   }
 
   // It sends only this batch, and again only if every earlier try is known not to have been taken.
-  claim before post(_, posted) {
-    posted == batch and every post(_, _) returned earlier { earlier.shows_not_done() }
+  claim before post(_, posted, places) {
+    posted == batch
+      and places == decimals
+      and every post(_, _, _) returned earlier { earlier.shows_not_done() }
   }
 
   // A batch counts as accepted exactly when it gets a 2xx and wasn't cut off on its way.
   claim succeeds
-    == (last post(_, _) returned :response(answer)
+    == (last post(_, _, _) returned :response(answer)
       and 200 <= answer.status <= 299
       and not answer.upload_incomplete)
 
   // A batch is only reported as not taken if no try can have been.
   claim if fails Undelivered(e) and e.outcome is :not_taken {
-    every post(_, _) returned sent { sent.shows_not_done() }
+    every post(_, _, _) returned sent { sent.shows_not_done() }
   }
 
   // No wait is forgotten, including one from before this call.
@@ -171,7 +202,7 @@ fn deliver(api: web.Client, limit: Limit, batch: [Waypoint], edit last_wait: Dur
       fail Undelivered { outcome: :not_taken, reason: "the wait for a turn was canceled" }
     }
 
-    sent = post(api, batch)
+    sent = post(api, batch, decimals)
 
     // The controller counts a request when it arrives, which may be as late as its answer.
     Turns.pause(limit.spacing())
@@ -201,11 +232,18 @@ fn deliver(api: web.Client, limit: Limit, batch: [Waypoint], edit last_wait: Dur
 
 // Sends the batches in order, and stops at the first that isn't accepted. Either way, it leaves
 // the wait that came with the last answer in `last_wait`, for the caller to stay for.
-pub fn stream(site: web.Site, limit: Limit, batches: [List<Waypoint>], edit last_wait: Duration) {
-  claim before deliver(_, _, batch, _) {
+pub fn stream(
+  site: web.Site,
+  limit: Limit,
+  batches: [List<Waypoint>],
+  decimals: Decimals,
+  edit last_wait: Duration,
+) {
+  claim before deliver(_, _, batch, places, _) {
     deliver never failed
       and deliver.calls.size < batches.size
       and batch == batches[deliver.calls.size]
+      and places == decimals
   }
 
   claim if succeeds { deliver never failed and deliver.calls.size == batches.size }
@@ -214,11 +252,11 @@ pub fn stream(site: web.Site, limit: Limit, batches: [List<Waypoint>], edit last
   claim if fails Stopped(stopped) {
     stopped.accepted == deliver.calls.size - 1
       and deliver failed _
-      and every deliver(_, _, _, _) failed e { e.outcome == stopped.outcome }
+      and every deliver(_, _, _, _, _) failed e { e.outcome == stopped.outcome }
   }
 
   // Even the first request is held back, and each is under the controller's own limit.
-  claim before deliver(_, its_limit, _, _) {
+  claim before deliver(_, its_limit, _, _, _) {
     its_limit == limit and rate_limit.Limiter.pause(_, limit.spacing()) called
   }
 
@@ -230,7 +268,7 @@ pub fn stream(site: web.Site, limit: Limit, batches: [List<Waypoint>], edit last
     Turns.pause(limit.spacing())
 
     for i, batch in batches {
-      deliver(api, limit, batch, edit last_wait) catch e {
+      deliver(api, limit, batch, decimals, edit last_wait) catch e {
         fail Stopped { accepted: i, outcome: e.outcome, reason: e.reason }
       }
 

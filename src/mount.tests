@@ -46,7 +46,7 @@ fn play(
       start = Clock.monotonic()
       var stopped: Stopped? = none
       var last_wait = 0s
-      stream(site, limit, numbered_batches(count), edit last_wait) catch e { stopped = e }
+      stream(site, limit, numbered_batches(count), 6, edit last_wait) catch e { stopped = e }
       Session { arrivals: [], stopped, length_ms: (Clock.monotonic() - start).ms() }
     },
   )
@@ -139,7 +139,7 @@ fn play_hasty(answer: [Step]) -> Stopped? {
     () => {
       var stopped: Stopped? = none
       var last_wait = 0s
-      stream(site, two_a_second, [batch], edit last_wait) catch e { stopped = e }
+      stream(site, two_a_second, [batch], 6, edit last_wait) catch e { stopped = e }
       stopped
     },
   )
@@ -480,6 +480,7 @@ test "a failure that won't pass by itself isn't tried again" {
       web.site("http://mount"),
       two_a_second,
       numbered_batches(1),
+      6,
       edit last_wait,
     ) fails Stopped { accepted: 0, outcome: :not_taken, .. }
   }

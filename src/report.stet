@@ -1,5 +1,5 @@
 // A plan, as the observer reads it.
-import ./interpolation { Waypoint }
+import ./interpolation { Decimals, Waypoint, angle_text }
 import ./plan { Plan }
 
 // In degrees a second, for the observer to compare with what the mount can do.
@@ -31,6 +31,8 @@ pub fn summary(chosen: Plan) -> Text {
 
 pub const csv_header = "time,azimuth_deg,altitude_deg"
 
-pub fn csv_row(waypoint: Waypoint) -> Text {
-  "{Moment.from_ms(waypoint.time_ms)},{waypoint.azimuth_deg},{waypoint.altitude_deg}"
+pub fn csv_row(waypoint: Waypoint, decimals: Decimals) -> Text {
+  azimuth = angle_text(waypoint.azimuth_deg, decimals)
+  altitude = angle_text(waypoint.altitude_deg, decimals)
+  "{Moment.from_ms(waypoint.time_ms)},{azimuth},{altitude}"
 }

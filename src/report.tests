@@ -12,4 +12,5 @@ test "the summary warns of waypoints below the horizon" {
     .ends_with("20.500 degrees a second\nWarning: 1 waypoint is below the horizon")
 }
 
-expect csv_row(second) == "1970-01-01T00:00:00.500Z,-0.250000,80.000000"
+expect csv_row(second, 6) == "1970-01-01T00:00:00.500Z,-0.250000,80.000000"
+expect csv_row(second, 2) == "1970-01-01T00:00:00.500Z,-0.25,80.00"
