@@ -20,6 +20,7 @@
 - Every move is held to 0.09°, and a track is refused if even a move of one millisecond is over that. The rest is room for using mean sidereal time and taking UTC for UT1, which can add 0.009° that the reported error leaves out.
 - Precession, parallax and refraction aren't applied.
 - Each angle is rounded once, to `--decimals` places, before its moves and the limits are judged. So fewer places can change the waypoints' number and times, and can refuse a track that six would follow. The summary's error and a refusal's value still have six places.
+- With fewer than six places, a very short move is avoided at the end of a track or before an eased swing, since one rounded step in it would ask for a high rate. A track that is itself that short can still be refused for a rate.
 - The first azimuth is from 0 to 360 unless the limits need it elsewhere, and each later one is within 180° of the one before.
 - Waypoints below the horizon are sent, with a warning, unless `--min-alt` rules them out.
 - A plan that keeps the limits as it is stays as it is, even if its first azimuth is 360. Any other gets the turns that put its first azimuth nearest 180, and the lower on a tie.

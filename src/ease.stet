@@ -88,12 +88,19 @@ spec fn rises_from_start(pass: Pass, waypoints: [Waypoint]) -> Bool {
     and every waypoint in waypoints { pass.start_ms <= waypoint.time_ms <= pass.end_ms }
 }
 
-// Makes the waypoints end at that time, on the target, by taking back any that are later.
-fn end_at(pass: Pass, edit waypoints: List<Waypoint>, time_ms: UnixMs, decimals: Decimals) {
-  proved require rises_from_start(pass, waypoints), pass.start_ms <= time_ms <= pass.end_ms
+// Makes the waypoints end at that time, on the target, by taking back any after `kept_ms`.
+fn end_at(
+  pass: Pass,
+  edit waypoints: List<Waypoint>,
+  kept_ms: UnixMs,
+  time_ms: UnixMs,
+  decimals: Decimals,
+) {
+  proved require rises_from_start(pass, waypoints),
+    pass.start_ms <= kept_ms <= time_ms <= pass.end_ms
   claim rises_from_start(pass, waypoints) and waypoints[waypoints.size - 1].time_ms == time_ms
 
-  while waypoints[waypoints.size - 1].time_ms > time_ms { _ = waypoints.pop() }
+  while waypoints[waypoints.size - 1].time_ms > kept_ms { _ = waypoints.pop() }
   while waypoints[waypoints.size - 1].time_ms < time_ms {
     waypoints.push(plan.next_waypoint(pass, waypoints[waypoints.size - 1], time_ms, decimals))
   }
@@ -121,7 +128,9 @@ fn propose(pass: Pass, rate: Rate, decimals: Decimals) -> List<Waypoint>? {
     middle_ms = closest_approach_ms(pass, from.time_ms, to.time_ms)
     room_ms = min(middle_ms - last_swing_end_ms, pass.end_ms - middle_ms)
     half_ms = try half_swing_ms(pass, middle_ms, room_ms, rate, decimals)
-    end_at(pass, edit waypoints, middle_ms - half_ms, decimals)
+    start_ms = middle_ms - half_ms
+    kept_ms = max(last_swing_end_ms, start_ms - plan.shortest_beside_ms(half_ms, decimals))
+    end_at(pass, edit waypoints, kept_ms, start_ms, decimals)
 
     (middle, end) = swing_from(pass, waypoints[waypoints.size - 1], half_ms, decimals)
     waypoints.push(middle)

@@ -47,6 +47,11 @@ test "a star is followed from any start, at any rate of 2 or more" (seed: u16) {
   }
 }
 
+// A waypoint falls 57 milliseconds before this swing starts, and a tenth of a degree from there.
+test "no sliver of a move before a swing makes a rounded step too fast" {
+  _ = checked_plan(star_over(12.265_619_364, -0.046_822_541, [-325_007, 352_752]), 2, 1)
+}
+
 test "a star that never sets is followed through the zenith night after night" {
   _ = checked_plan(star_over(46.0, each(0.0, -0.02), [-3_600_000, 10 * 86_400_000]), 2)
 }

@@ -1,5 +1,6 @@
 import random
 import ./model { meridian, noon_ms, point }
+import ./mount_limits { Limits }
 import ./track
 
 // Plans a scene, and checks the plan against the model.
@@ -146,4 +147,10 @@ test "a move of one millisecond is refused if rounding takes it past the aim" {
   scene = across_zenith_in_one_ms(0.06)
   expect checked_plan(scene, 2).waypoints.size == 2
   expect choose(scene.pass(), 1) fails TooFast { time_ms: noon_ms }
+}
+
+// This once ended with a tenth of a degree in 16 milliseconds, which is over 6 degrees a second.
+test "no sliver of a last move makes a rounded step look like a high rate" {
+  scene = model.scene([point(0, 294.46, 10.0), point(41_060, 294.46, 51.06)])
+  expect model.keeps(Limits { max_alt_rate: 1 }, checked_plan(scene, 1).waypoints)
 }
