@@ -3,7 +3,7 @@
 // Close to the zenith, even a large error in azimuth is a small one on the sky. So the mount can
 // start its swing early and end it late, at one steady rate. For a star straight overhead, half a
 // turn at 2 degrees a second strays by 0.072 degrees, and a star that misses the zenith needs less.
-import ./interpolation { Decimals, Waypoint, waypoint_at }
+import ./interpolation { Decimals, Waypoint, is_rounded, waypoint_at }
 import ./mount_limits { Rate, azimuth_rate }
 import ./plan { Plan }
 import ./sky { Pass }
@@ -36,6 +36,8 @@ fn swing_from(
   half_ms: Int,
   decimals: Decimals,
 ) -> (Waypoint, Waypoint) {
+  claim is_rounded(result.0, decimals) and is_rounded(result.1, decimals)
+
   middle = waypoint_at(pass, start.time_ms + half_ms, start.azimuth_deg, decimals)
   end = waypoint_at(pass, middle.time_ms + half_ms, start.azimuth_deg, decimals)
   halfway = (start.azimuth_deg + end.azimuth_deg).div_to_places(2, decimals, :floor)
@@ -98,7 +100,9 @@ fn end_at(
 ) {
   proved require rises_from_start(pass, waypoints),
     pass.start_ms <= kept_ms <= time_ms <= pass.end_ms
+  proved require every waypoint in waypoints { is_rounded(waypoint, decimals) }
   claim rises_from_start(pass, waypoints) and waypoints[waypoints.size - 1].time_ms == time_ms
+  claim every waypoint in waypoints { is_rounded(waypoint, decimals) }
 
   while waypoints[waypoints.size - 1].time_ms > kept_ms { _ = waypoints.pop() }
   while waypoints[waypoints.size - 1].time_ms < time_ms {
@@ -109,7 +113,9 @@ fn end_at(
 // Follows the target as `plan.choose` does, but puts a swing in place of each move that's too fast.
 // It's none if a swing would run into the one before it, or off an end of the track.
 fn propose(pass: Pass, rate: Rate, decimals: Decimals) -> List<Waypoint>? {
-  claim if result is some(proposed) { plan.spans(pass, proposed) }
+  claim if result is some(proposed) {
+    plan.spans(pass, proposed) and every waypoint in proposed { is_rounded(waypoint, decimals) }
+  }
 
   var waypoints: List<Waypoint> = [
     waypoint_at(pass, pass.start_ms, near_azimuth: 180, decimals: decimals),
@@ -117,6 +123,7 @@ fn propose(pass: Pass, rate: Rate, decimals: Decimals) -> List<Waypoint>? {
   var last_swing_end_ms = pass.start_ms
   while waypoints[waypoints.size - 1].time_ms < pass.end_ms {
     invariant rises_from_start(pass, waypoints) and pass.start_ms <= last_swing_end_ms
+    invariant every waypoint in waypoints { is_rounded(waypoint, decimals) }
 
     from = waypoints[waypoints.size - 1]
     to = plan.next_waypoint(pass, from, pass.end_ms, decimals)
@@ -144,7 +151,9 @@ fn propose(pass: Pass, rate: Rate, decimals: Decimals) -> List<Waypoint>? {
 // A plan whose azimuth keeps the rate, or none if the swings don't keep the target in view.
 pub fn plan_at(pass: Pass, rate: Rate, decimals: Decimals) -> Plan? {
   claim if result is some(eased) {
-    plan.is_sound(pass, eased) and mount_limits.is_enough(:max_az_rate, rate, eased.waypoints)
+    plan.is_sound(pass, eased)
+      and plan.is_rounded_to(eased, decimals)
+      and mount_limits.is_enough(:max_az_rate, rate, eased.waypoints)
   }
 
   waypoints = try propose(pass, rate, decimals)

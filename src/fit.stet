@@ -1,6 +1,6 @@
 // Fits a pass's plan to what the mount can do.
 import ./ease
-import ./interpolation { Decimals, Degrees, Waypoint }
+import ./interpolation { Decimals, Degrees, Waypoint, is_rounded }
 import ./mount_limits { Kind, Limits, Need, Rate, is_in_travel, keeps, keeps_rates }
 import ./plan { Plan }
 import ./sky { Pass }
@@ -68,6 +68,18 @@ proof fn flipping_first_is_the_same(limits: Limits, upright: [Waypoint], over: [
   }
 }
 
+proof fn moving_adds_no_places(
+  before: [Waypoint],
+  after: [Waypoint],
+  is_flipped: Bool,
+  turns: Int,
+  decimals: Decimals,
+) {
+  require is_moved(before, after, is_flipped, turns)
+  require every waypoint in before { is_rounded(waypoint, decimals) }
+  claim every waypoint in after { is_rounded(waypoint, decimals) } by { cases decimals }
+}
+
 // ## Fitting
 
 fn turned(waypoints: [Waypoint], turns: Int) -> List<Waypoint> {
@@ -126,7 +138,8 @@ fn unwound(waypoints: [Waypoint], limits: Limits) -> List<Waypoint>? {
 // The plain plan, unless its azimuth is too fast and can be eased. No other limit has a say, so
 // changing one to the value in a refusal doesn't change the plan that it's judged on.
 fn upright_plan(pass: Pass, plain: Plan, max_az_rate: Rate?) -> Plan {
-  claim result == plain or plan.is_sound(pass, result)
+  claim result == plain
+    or plan.is_sound(pass, result) and plan.is_rounded_to(result, plain.decimals)
   claim result == plain
     or max_az_rate is some(rate) and not mount_limits.is_enough(:max_az_rate, rate, plain.waypoints)
 
@@ -139,6 +152,9 @@ fn upright_plan(pass: Pass, plain: Plan, max_az_rate: Rate?) -> Plan {
 pub fn plan_within(pass: Pass, limits: Limits, decimals: Decimals) -> Plan {
   // The mount is never asked to go past a limit.
   claim if succeeds { keeps(limits, result.waypoints) }
+
+  // However it was fitted, no angle has more decimal places than were asked for.
+  claim if succeeds { plan.is_rounded_to(result, decimals) }
 
   // The plain plan is used as it is if it can be, and a track is never refused if turning or
   // flipping that plan would do.
@@ -195,6 +211,13 @@ pub fn plan_within(pass: Pass, limits: Limits, decimals: Decimals) -> Plan {
       false,
       best_turns(upright.waypoints, limits),
     )
+    proof moving_adds_no_places(
+      upright.waypoints,
+      waypoints,
+      false,
+      best_turns(upright.waypoints, limits),
+      decimals,
+    )
     return Plan { ..upright, waypoints }
   }
 
@@ -203,6 +226,13 @@ pub fn plan_within(pass: Pass, limits: Limits, decimals: Decimals) -> Plan {
   if unwound(over, limits) is some(waypoints) {
     // This names the turns that the claim says there are.
     prove is_best_move(limits, upright.waypoints, waypoints, true, best_turns(over, limits))
+    proof moving_adds_no_places(
+      upright.waypoints,
+      waypoints,
+      true,
+      best_turns(over, limits),
+      decimals,
+    )
     return Plan { ..upright, waypoints, is_flipped: true }
   }
 

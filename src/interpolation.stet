@@ -12,11 +12,35 @@ pub type Decimals = Int where 1 <= it <= 6, "must be 1 to 6"
 // The azimuth carries on past 360 and below 0, so a straight line never goes the long way around.
 pub data Waypoint { time_ms: UnixMs, azimuth_deg: Degrees, altitude_deg: Degrees }
 
+// What one in the last decimal place is worth, in millionths of a degree.
+spec fn step_of(decimals: Decimals) -> Int {
+  match decimals {
+    1 => 100_000
+    2 => 10_000
+    3 => 1000
+    4 => 100
+    5 => 10
+    else => 1
+  }
+}
+
+pub spec fn has_places(angle: Degrees, decimals: Decimals) -> Bool {
+  angle.units % step_of(decimals) == 0
+}
+
+// Neither angle needs more decimal places than that.
+pub spec fn is_rounded(waypoint: Waypoint, decimals: Decimals) -> Bool {
+  opaque
+  has_places(waypoint.azimuth_deg, decimals) and has_places(waypoint.altitude_deg, decimals)
+}
+
 fn rounded(degrees: F64, rounding: Round) -> Degrees {
   Degrees.from_float(degrees, rounding) else panic("an angle on the path is finite")
 }
 
 fn nearest(degrees: F64, decimals: Decimals) -> Degrees {
+  claim has_places(result, decimals)
+
   if decimals == Degrees.places { return rounded(degrees, :half_even) }
 
   // Rounding to six places first could turn an angle into a tie, and so round it twice. Cutting it
@@ -28,6 +52,9 @@ fn nearest(degrees: F64, decimals: Decimals) -> Degrees {
 // mount off the plan that was checked.
 pub fn angle_text(angle: Degrees, decimals: Decimals) -> Text {
   require angle.round(decimals, :down) == angle
+
+  // It's the whole angle, with exactly that many places, and a minus sign only if it's below zero.
+  claim result.bytes == fixed_point_text(angle.units / step_of(decimals), decimals)
 
   text = angle.text()
   text[..text.size - (Degrees.places - decimals)]
@@ -41,7 +68,7 @@ pub fn waypoint_at(
   near_azimuth: Degrees,
   decimals: Decimals,
 ) -> Waypoint {
-  claim result.time_ms == time_ms
+  claim result.time_ms == time_ms and is_rounded(result, decimals)
 
   angles = sky.angles_of(pass.direction_at(time_ms))
   turns = ((F64(near_azimuth) - angles.azimuth) / 360.0).round()

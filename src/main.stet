@@ -158,6 +158,10 @@ fn run(options: Options, edit last_wait: Duration) {
   claim before print_plan(chosen) { mount_limits.keeps(options.limits, chosen.waypoints) }
   claim before send_plan(chosen, _, _, _) { mount_limits.keeps(options.limits, chosen.waypoints) }
 
+  // Every angle that's printed or sent has just the decimal places that the observer asked for.
+  claim before print_plan(chosen) { plan.is_rounded_to(chosen, options.decimals) }
+  claim before send_plan(chosen, _, _, _) { plan.is_rounded_to(chosen, options.decimals) }
+
   claim if succeeds {
     if options.command is :plan(_) { print_plan called } else { mount.stream returned _ }
   }

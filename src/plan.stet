@@ -1,5 +1,5 @@
 // Chooses the waypoints for a pass.
-import ./interpolation { Decimals, Degrees, Waypoint, error_bound, waypoint_at }
+import ./interpolation { Decimals, Degrees, Waypoint, error_bound, is_rounded, waypoint_at }
 import ./sky { Pass }
 import ./track { UnixMs }
 
@@ -64,7 +64,7 @@ pub fn shortest_beside_ms(gap_ms: Int, decimals: Decimals) -> Int {
 
 // The waypoint on the target that comes after `from`, and no later than `until_ms`.
 pub fn next_waypoint(pass: Pass, from: Waypoint, until_ms: UnixMs, decimals: Decimals) -> Waypoint {
-  claim from.time_ms < result.time_ms <= until_ms
+  claim from.time_ms < result.time_ms <= until_ms and is_rounded(result, decimals)
 
   left_ms = until_ms - from.time_ms
   var gap_ms = next_gap_ms(pass, from, until_ms, decimals)
@@ -101,6 +101,10 @@ pub spec fn spans(pass: Pass, waypoints: [Waypoint]) -> Bool {
     and every waypoint in waypoints { pass.start_ms <= waypoint.time_ms <= pass.end_ms }
 }
 
+pub spec fn is_rounded_to(plan: Plan, decimals: Decimals) -> Bool {
+  plan.decimals == decimals and every waypoint in plan.waypoints { is_rounded(waypoint, decimals) }
+}
+
 // What holds of an upright plan, whether or not it was eased.
 pub spec fn is_sound(pass: Pass, plan: Plan) -> Bool {
   spans(pass, plan.waypoints)
@@ -113,6 +117,7 @@ pub spec fn is_sound(pass: Pass, plan: Plan) -> Bool {
 
 pub fn choose(pass: Pass, decimals: Decimals) -> Plan {
   claim if succeeds { is_sound(pass, result) }
+  claim if succeeds { is_rounded_to(result, decimals) }
 
   // The times rise strictly, from the track's start to its end.
   claim if succeeds {
@@ -168,6 +173,7 @@ pub fn choose(pass: Pass, decimals: Decimals) -> Plan {
   spec var near: Degrees = 180
   while from.time_ms < pass.end_ms {
     invariant waypoints.size >= 1 and from == waypoints[waypoints.size - 1]
+    invariant every waypoint in waypoints { is_rounded(waypoint, decimals) }
 
     // This names the azimuth that the claim about a refusal says there is.
     invariant from == waypoint_at(pass, from.time_ms, near, decimals)
@@ -187,13 +193,21 @@ pub fn choose(pass: Pass, decimals: Decimals) -> Plan {
     from = to
   }
 
+  prove every i in 1..waypoints.size { waypoints[i - 1].time_ms < waypoints[i].time_ms }
+  prove spans(pass, waypoints)
+  prove every i in 1..waypoints.size {
+    error_bound(pass, waypoints[i - 1], waypoints[i]) <= worst_error
+  }
+
   Plan { waypoints, decimals, worst_error }
 }
 
 // The plan through waypoints that may lie off the target, or none if a move misses the aim.
 pub fn through(pass: Pass, take waypoints: List<Waypoint>, decimals: Decimals) -> Plan? {
   proved require spans(pass, waypoints)
-  claim if result is some(plan) { plan.waypoints == old waypoints and is_sound(pass, plan) }
+  claim if result is some(plan) {
+    plan.waypoints == old waypoints and plan.decimals == decimals and is_sound(pass, plan)
+  }
 
   var worst_error: Degrees = 0
   for i in 1..waypoints.size {
