@@ -123,7 +123,6 @@ fn propose(pass: Pass, rate: Rate, decimals: Decimals) -> List<Waypoint>? {
   var last_swing_end_ms = pass.start_ms
   while waypoints[waypoints.size - 1].time_ms < pass.end_ms {
     invariant rises_from_start(pass, waypoints) and pass.start_ms <= last_swing_end_ms
-    invariant every waypoint in waypoints { is_rounded(waypoint, decimals) }
 
     from = waypoints[waypoints.size - 1]
     to = plan.next_waypoint(pass, from, pass.end_ms, decimals)

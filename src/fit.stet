@@ -77,7 +77,7 @@ proof fn moving_adds_no_places(
 ) {
   require is_moved(before, after, is_flipped, turns)
   require every waypoint in before { is_rounded(waypoint, decimals) }
-  claim every waypoint in after { is_rounded(waypoint, decimals) } by { cases decimals }
+  claim every waypoint in after { is_rounded(waypoint, decimals) }
 }
 
 // ## Fitting

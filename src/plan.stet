@@ -173,6 +173,8 @@ pub fn choose(pass: Pass, decimals: Decimals) -> Plan {
   spec var near: Degrees = 180
   while from.time_ms < pass.end_ms {
     invariant waypoints.size >= 1 and from == waypoints[waypoints.size - 1]
+
+    // Nothing is left to round once the moves have been checked.
     invariant every waypoint in waypoints { is_rounded(waypoint, decimals) }
 
     // This names the azimuth that the claim about a refusal says there is.
@@ -193,6 +195,7 @@ pub fn choose(pass: Pass, decimals: Decimals) -> Plan {
     from = to
   }
 
+  // These are the parts of being sound, from the rules that each move kept.
   prove every i in 1..waypoints.size { waypoints[i - 1].time_ms < waypoints[i].time_ms }
   prove spans(pass, waypoints)
   prove every i in 1..waypoints.size {
