@@ -3,6 +3,7 @@
 import json
 import math
 import os
+import re
 import subprocess
 import threading
 import time
@@ -27,8 +28,8 @@ def write_track(rows):
         file.writelines(f"{at.isoformat()},{ra:.6f},{dec:.6f}\n" for at, ra, dec in rows)
 
 
-def planned_waypoints(*limits):
-    printed = run("plan", "track.csv", *SITE, *limits).stdout
+def planned_waypoints(*options):
+    printed = run("plan", "track.csv", *SITE, *options).stdout
     rows = [line.split(",") for line in printed.splitlines()[1:]]
     return [
         {
@@ -117,6 +118,29 @@ def test_staying():
         assert time.monotonic() - arrivals[0] >= 2 and len(arrivals) == 1
 
 
+def test_tenths():
+    """A controller that answers 400 to anything longer than tenths."""
+    accepted = []
+
+    class Controller(QuietHandler):
+        def do_POST(self):
+            body = self.rfile.read(int(self.headers["content-length"])).decode()
+            is_too_long = re.search(r"\.\d\d", body)
+            if not is_too_long:
+                accepted.extend(json.loads(body)["waypoints"])
+            self.send_response(400 if is_too_long else 200)
+            self.end_headers()
+
+    write_vega()
+    limits = ["--batch-size", "3", "--requests", "20", "--per", "1s"]
+    command = ["send", "track.csv", *SITE, "--mount", os.environ["URL"], *limits]
+    with serving(Controller):
+        run(*command, exit_code=3)
+        run(*command, "--decimals", "1")
+
+    assert accepted == planned_waypoints("--decimals", "1")
+
+
 def test_large_track():
     """A day of a satellite-like track, at ten points a second."""
     start, count = datetime(2027, 7, 15, tzinfo=timezone.utc), 864_001
@@ -124,17 +148,18 @@ def test_large_track():
         (start + timedelta(milliseconds=100 * i), i / 150 % 360, 51 * math.sin(i / 8000))
         for i in range(count)
     )
-    times = [waypoint["time_ms"] for waypoint in planned_waypoints()]
-    assert times[0] == start.timestamp() * 1000 and times[-1] == times[0] + 86_400_000
-    assert times == sorted(set(times)) and len(times) < 2000
+    for options in [], ["--decimals", "1"]:
+        times = [waypoint["time_ms"] for waypoint in planned_waypoints(*options)]
+        assert times[0] == start.timestamp() * 1000 and times[-1] == times[0] + 86_400_000
+        assert times == sorted(set(times)) and len(times) < 2000
 
 
-def test_long_track_with_limits():
+def test_long_track_with_limits(*options):
     """A year of a star that goes straight overhead every day, on a slow mount."""
     start = datetime(2027, 7, 15, tzinfo=timezone.utc)
     write_track([(start, 279.47, 38.92), (start + timedelta(days=365), 279.47, 38.92)])
-    waypoints = planned_waypoints("--max-az-rate", "2", "--max-alt-rate", "2")
-    assert waypoints != planned_waypoints()
+    waypoints = planned_waypoints("--max-az-rate", "2", "--max-alt-rate", "2", *options)
+    assert waypoints != planned_waypoints(*options)
     assert waypoints[-1]["time_ms"] - waypoints[0]["time_ms"] == 365 * 86_400_000
     for before, after in zip(waypoints, waypoints[1:]):
         millionths = round(abs(after["azimuth_deg"] - before["azimuth_deg"]) * 1_000_000)
@@ -144,5 +169,7 @@ def test_long_track_with_limits():
 test_command_line()
 test_streaming()
 test_staying()
+test_tenths()
 test_large_track()
 test_long_track_with_limits()
+test_long_track_with_limits("--decimals", "1")
