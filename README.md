@@ -38,6 +38,25 @@ It should move each axis at a steady rate from one waypoint to the next. Times c
 | 4 | The named batch may have been accepted, so check the controller. Those before it were |
 | Any other | The run was killed, its output was lost (101), or the pipe that it printed to was closed (141). Any number of batches may have been accepted, so check the controller |
 
+## Fewer decimal places
+Angles have six decimal places. For a controller that won't take that many, give either command `--decimals N`, from 1 to 6. Each angle is rounded to the nearest with N places, and is printed and sent with exactly that many, trailing zeros included. For tenths:
+
+    out/keyhole plan examples/vega.csv --lat 38.92 --lon -77.07 --decimals 1
+
+    time,azimuth_deg,altitude_deg
+    2027-07-15T03:00:00.000Z,84.5,75.4
+    2027-07-15T04:00:04.480Z,91.0,87.1
+    2027-07-15T04:12:01.280Z,100.6,89.4
+    2027-07-15T04:14:34.880Z,145.5,89.9
+    2027-07-15T04:16:07.040Z,244.0,89.8
+    2027-07-15T04:21:08.096Z,265.3,88.8
+    2027-07-15T04:45:50.848Z,271.4,84.0
+    2027-07-15T06:00:00.000Z,278.0,69.6
+
+The waypoints are rounded as they're chosen, so the mount still stays within a tenth of a degree, and the reported error counts the rounding. Their times and their number can differ from those with six places, so preview a `send` with the same `--decimals`.
+
+Your mount's limits judge the rounded angles too. An altitude of 52.39 goes out as 52.4, which is past `--max-alt 52.395`, so that track is refused.
+
 ## Keeping within your mount
 Both commands take these options. Each is a number with up to six decimal places, and a minimum has to be below its maximum. They apply to the angles and times exactly as they're printed and sent, and reaching one is allowed.
 
@@ -49,7 +68,7 @@ Both commands take these options. Each is a number with up to six decimal places
 
 **Acceleration, and the slew to the first waypoint, remain the controller's business.**
 
-The plain plan, which is the one that you get with no limits, is used if it keeps them all. Otherwise it's fitted in these ways, which combine:
+The plain plan, which is the one that you get with no limits and the same `--decimals`, is used if it keeps them all. Otherwise it's fitted in these ways, which combine:
 - **The swing is eased** if the azimuth is too fast. It starts early and ends late, so the waypoint in its middle may be off the target. Every move is still held to 0.09°, and the reported error counts that offset.
 - **The cables are unwound,** by adding the same whole number of turns to every azimuth. Of the numbers that fit, it takes the one that starts nearest 180, and the lower on a tie.
 - **The mount goes over the top** if no upright plan fits, which needs a `--max-alt` over 90. Each azimuth gains 180, each altitude is taken from 180, and the turns are chosen as above.
@@ -75,7 +94,8 @@ With both rates at 2 or more and no other limit, any star above the horizon is f
 - One whose azimuth is too fast even with a swing that's eased. That's most satellites that outrun the mount, and a star straight overhead for a mount that's much under 2° a second.
 - One that's too fast at the zenith, and starts or ends too near it for the whole swing.
 - One that leaves the travel of either axis, both upright and flipped, whatever the turns. A plan never flips or unwinds partway, and isn't bent to stay inside a stop.
-- One that's too fast for any mount, even at a waypoint every millisecond. Its message names no option.
+- One that's so short that a single rounded step is too fast, even for a star. With tenths, at 2° a second, that's under 50 milliseconds.
+- One that's too fast for any mount, even at a waypoint every millisecond, once its angles are rounded. Its message names no option.
 
 ## Limits
 - **The tenth of a degree is on the sky, not on each axis.** Near the zenith the azimuth axis alone can be much further off while the target stays in view: 21° in the example above.
@@ -87,8 +107,9 @@ With both rates at 2 or more and no other limit, any star above the horizon is f
 
 ## What's proved, and what isn't
 **Proved**
-- The planner is given the file, the site and the limits that you name. Every row of the track is read, and each is joined to the next.
+- The planner is given the file, the site, the limits and the number of decimal places that you name. Every row of the track is read, and each is joined to the next.
 - Waypoint times rise strictly and lie within the track's span. The first and last are the times of its endpoints.
+- No angle in the plan that's printed or sent has more decimal places than you asked for, however it was fitted. Each angle's text has exactly that many, loses no digit, and has a minus sign only below zero.
 - The plan is checked against your limits on every run, and that check is exact. So nothing that's printed or sent goes past a limit, at a waypoint or on a steady move between two.
 - The plain plan is used unchanged if it keeps your limits, and a track is never refused if that plan would keep them unwound or flipped.
 - A plan is eased only if the plain one's azimuth is too fast. It's flipped only if no turns fit the upright one. All of its waypoints get the same turns and the same flip, and the turns are the ones described above.
@@ -104,7 +125,7 @@ With both rates at 2 or more and no other limit, any star above the horizon is f
 
 **Checked on every run**
 
-For each pair of waypoints, the program works out a bound on the error at every instant between them, and won't use a plan if that's over 0.09°. It does so for the upright plan, eased or not, since unwinding and flipping don't change where the mount points. These things are proved about that check:
+For each pair of waypoints, the program works out a bound on the error at every instant between them, from their rounded angles, and won't use a plan if that's over 0.09°. It does so for the upright plan, eased or not, since unwinding and flipping don't change where the mount points. These things are proved about that check:
 - No pair escapes it, and the plan's worst error is at least each pair's bound.
 - The plan's worst error is at most 0.09°, which leaves room under a tenth of a degree for the Earth's true turn.
 - A track is refused as too fast for any mount only if a move of one millisecond fails it.
@@ -112,8 +133,9 @@ For each pair of waypoints, the program works out a bound on the error at every 
 
 **Only tested**
 - That the bound really covers the error, and that each waypoint points at the target from your site, flipped or not, apart from the middle of an eased swing. No proof goes into the trigonometry. The argument for the bound is in src/interpolation.stet, and each of its terms has a test that needs it. Both commands are compared with a separate model of the sky from sites in every hemisphere. The plan is also compared with it on generated tracks and on passes through the zenith, and the angles with a textbook's example.
+- That each angle is rounded to the nearest, and that `send` sends the very digits that `plan` prints. Both are tried with every number of places.
 - That gaps are shorter near the keyhole, and that stars and satellites aren't refused when there are no limits, however close they come to the zenith.
-- That easing follows every star at 2° a second. It's tried on drawn sites, starts, rates and distances from the zenith, and compared with the model.
+- That easing follows every star at 2° a second. It's tried on drawn sites, starts, rates and distances from the zenith, with one, two and six places, and compared with the model.
 - The order in which limits are judged, the time and the words in a refusal, and that taking each refusal's advice leads to a plan.
 - That all of a run's batches share one limiter, that requests really arrive no faster than the limit, that waits are read correctly and honored, that the outcome shows before a stay, and that a run with no wait left exits at once. Scripted controllers check this, and so does a real HTTP server.
 - The timeout, trying again after a failure to connect, and not following redirects.

@@ -563,6 +563,22 @@ test "a plan that goes over the top has the places that are asked for too" {
   })
 }
 
+test "the example with tenths in README.md prints what it says" {
+  with_tool(() => {
+    expect run_command("plan vega.csv --lat 38.92 --lon -77.07 --decimals 1").stdout.lines() == [
+      "time,azimuth_deg,altitude_deg",
+      "2027-07-15T03:00:00.000Z,84.5,75.4",
+      "2027-07-15T04:00:04.480Z,91.0,87.1",
+      "2027-07-15T04:12:01.280Z,100.6,89.4",
+      "2027-07-15T04:14:34.880Z,145.5,89.9",
+      "2027-07-15T04:16:07.040Z,244.0,89.8",
+      "2027-07-15T04:21:08.096Z,265.3,88.8",
+      "2027-07-15T04:45:50.848Z,271.4,84.0",
+      "2027-07-15T06:00:00.000Z,278.0,69.6",
+    ]
+  })
+}
+
 test "six places are the same as leaving the option out" {
   with_tool(() => {
     expect run_command("{plan_overhead} --decimals 6") == run_command(plan_overhead)
