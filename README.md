@@ -107,37 +107,44 @@ With both rates at 2 or more and no other limit, any star above the horizon is f
 
 ## What's proved, and what isn't
 **Proved**
+
+The plan:
 - The planner is given the file, the site, the limits and the number of decimal places that you name. Every row of the track is read, and each is joined to the next.
 - Waypoint times rise strictly and lie within the track's span. The first and last are the times of its endpoints.
-- No angle in the plan that's printed or sent has more decimal places than you asked for, however it was fitted. Each angle's text has exactly that many, loses no digit, and has a minus sign only below zero.
-- The plan is checked against your limits on every run, and that check is exact. So nothing that's printed or sent goes past a limit, at a waypoint or on a steady move between two.
-- The plain plan is used unchanged if it keeps your limits, and a track is never refused if that plan would keep them unwound or flipped.
+- No angle in the plan has more decimal places than you asked for, however it was fitted.
+- The plan never goes past one of your limits, at a waypoint or on a steady move between two. That's checked on every run, and the check is proved to be exact.
+- The planner uses the plain plan unchanged if it keeps your limits, and never refuses a track if that plan would keep them unwound or flipped.
 - A plan is eased only if the plain one's azimuth is too fast. It's flipped only if no turns fit the upright one. All of its waypoints get the same turns and the same flip, and the turns are the ones described above.
-- A refusal for a limit is about one that the upright plan breaks, and has a value that this plan would keep.
+- When a track doesn't fit, the planner names a limit that the upright plan breaks, and a value for it that would be enough.
+
+Printing and sending:
 - `plan` prints one row for each waypoint, in order.
-- The batches hold every waypoint once, in order, and none is longer than the batch size. A request's body is its whole batch, and the program makes no other requests.
+- The batches hold every waypoint once, in order, and none is longer than the batch size. Each request carries one whole batch, and the program makes no other requests.
 - Batches are posted in order. One is posted again only if it's known not to have been taken.
 - `send` exits with 0 only if each batch got a 2xx and wasn't seen to be cut off, with 1 or 2 only if nothing was sent, and with 3 only if the batch that it stopped at is known not to have been taken.
-- Every post waits for a turn of its own from the rate limiter. At the start and after each post, the limiter is paused for `--per` divided by `--requests`, and for any wait that was read from the answer.
-- Before `send` exits with one of the codes 0 to 4, it sleeps for any wait that was read, unless the limiter has given a turn since. It stays only once the stream has ended and any failure has been reported, and that doesn't change the exit code.
+- Every request waits its turn at a rate limiter. At the start and after each request, the limiter is told to pause for `--per` divided by `--requests`, and for any wait that was read from the answer.
+- If a wait was read from the last answer, `send` stays for it before it exits with a code from 0 to 4. It reports any failure first, and staying doesn't change the code.
 
-"Known not to have been taken" means that the request never left, or that the controller's status says so, as a 429 does. The proofs trust that status. They also trust a 2xx for a batch that reached the controller's machine, or that's 14 KB or less, since there's no telling whether the controller read it.
+**These proofs stop short of the text that you and the controller see.** The function that writes an angle is proved to give exactly the places that you asked for, lose no digit, and use a minus sign only below zero. That each row and request is written with it, with each angle in its right place, is only tested.
+
+**They also take the controller at its word.** "Known not to have been taken" means that the request never left, or that the controller's status says so, as a 429 does. A 2xx counts even if the controller never read the batch, unless the batch is over 14 KB and is cut off on its way.
 
 **Checked on every run**
 
 For each pair of waypoints, the program works out a bound on the error at every instant between them, from their rounded angles, and won't use a plan if that's over 0.09°. It does so for the upright plan, eased or not, since unwinding and flipping don't change where the mount points. These things are proved about that check:
-- No pair escapes it, and the plan's worst error is at least each pair's bound.
+- Every pair is checked, and the plan's worst error is at least each pair's bound.
 - The plan's worst error is at most 0.09°, which leaves room under a tenth of a degree for the Earth's true turn.
 - A track is refused as too fast for any mount only if a move of one millisecond fails it.
-- The stretches of the track that are looked up for a pair cover all of the time between them.
+- For each pair, it looks up every stretch of the track between the two waypoints.
 
 **Only tested**
 - That the bound really covers the error, and that each waypoint points at the target from your site, flipped or not, apart from the middle of an eased swing. No proof goes into the trigonometry. The argument for the bound is in src/interpolation.stet, and each of its terms has a test that needs it. Both commands are compared with a separate model of the sky from sites in every hemisphere. The plan is also compared with it on generated tracks and on passes through the zenith, and the angles with a textbook's example.
 - That each angle is rounded to the nearest, and that `send` sends the very digits that `plan` prints. Both are tried with every number of places.
+- That a valid track is accepted, and that the commands don't refuse one that the planner can follow.
 - That gaps are shorter near the keyhole, and that stars and satellites aren't refused when there are no limits, however close they come to the zenith.
 - That easing follows every star at 2° a second. It's tried on drawn sites, starts, rates and distances from the zenith, with one, two and six places, and compared with the model.
 - The order in which limits are judged, the time and the words in a refusal, and that taking each refusal's advice leads to a plan.
-- That all of a run's batches share one limiter, that requests really arrive no faster than the limit, that waits are read correctly and honored, that the outcome shows before a stay, and that a run with no wait left exits at once. Scripted controllers check this, and so does a real HTTP server.
+- That all of a run's batches share one limiter, that requests really arrive no faster than the limit, that waits are read correctly and honored, that the outcome shows before a stay, and that a run with no wait left exits at once. Scripted controllers check this, and so does a real HTTP server. A wait is missed if its answer's headers are broken or too large, or have a `Transfer-Encoding` other than a single `chunked` (see REVIEWS.md).
 - The timeout, trying again after a failure to connect, and not following redirects.
 - The values that are read from each row and each option, the address and the JSON's field names, the text of what's printed, including the worst error, the batch that's named and the line about staying, and which error gets exit code 1, 2 or 4.
 
