@@ -503,6 +503,35 @@ test "a controller's settings have to make sense" {
   })
 }
 
+test "a second value can't override a limit, a site or any other option" {
+  (arguments, option) = each(
+    ("plan vega.csv --lat 38.92 --lon -77.07 --max-alt 80 --max-alt 90", "--max-alt"),
+    ("--lat 38.92 plan vega.csv --lat 38.92 --lon -77.07", "--lat"),
+    ("plan vega.csv --lat 38.92 --lon -77.07 --decimals=1 --decimals 6", "--decimals"),
+  )
+  with_tool(() => {
+    outcome = run_command(arguments)
+    expect outcome.exit_code == 2 and outcome.stdout == "" and outcome.stderr.contains(option)
+  })
+}
+
+test "every option is refused if it's given twice, even with the same value, and nothing is sent" {
+  rates = "--max-az-rate 2 --max-alt-rate 2"
+  travel = "--min-az -720 --max-az 720 --min-alt 0 --max-alt 90"
+  with_tool(() => {
+    command = "{send_command("overhead.csv")} --decimals 3 {rates} {travel}"
+    words = command.words().list()
+    for i in 2..words.size by 2 {
+      outcome = run_command("{command} {words[i]} {words[i + 1]}")
+      expect outcome.exit_code == 2 and outcome.stdout == ""
+      expect outcome.stderr.contains("{words[i]} was given twice")
+    }
+
+    expect Peers.request_times.is_empty()
+    expect run_command(command).exit_code == 0
+  })
+}
+
 test "whatever fails, no waypoint is repeated or skipped, and the observer is told the truth" {
   with_tool(() => {
     planned = printed_waypoints(run_command(plan_overhead).stdout)
