@@ -17,6 +17,8 @@ Both report what to expect, `plan` on standard error:
     Worst expected error: 0.089551 degrees
     Fastest azimuth rate: 1.030 degrees a second
 
+**Give each option once.** One that's given twice is refused, even with the same value, so a stray option can't override a limit that your script holds.
+
 **The track** is a CSV with two or more rows and the columns `time`, `ra_deg` and `dec_deg`. Times are RFC 3339, in whole milliseconds, and rise strictly. Give apparent coordinates of date as seen from the site, not J2000. Between rows the target moves steadily along a great circle, so a star needs just two. Longitude is positive to the east.
 
 **The controller** gets each batch as a `POST` to `/waypoints` under its URL:
@@ -33,7 +35,7 @@ It should move each axis at a steady rate from one waypoint to the next. Times c
 |-|-|
 | 0 | Done. For `send`, every batch was accepted |
 | 1 | The track doesn't fit your mount's limits, or the target moves too fast to follow even at a waypoint every millisecond. Nothing was sent |
-| 2 | An option or the track is wrong. Nothing was sent |
+| 2 | An option is wrong or repeated, or the track is wrong. Nothing was sent |
 | 3 | The named batch wasn't accepted. Those before it were |
 | 4 | The named batch may have been accepted, so check the controller. Those before it were |
 | Any other | The run was killed, its output was lost (101), or the pipe that it printed to was closed (141). Any number of batches may have been accepted, so check the controller |
@@ -146,7 +148,7 @@ For each pair of waypoints, the program works out a bound on the error at every 
 - The order in which limits are judged, the time and the words in a refusal, and that taking each refusal's advice leads to a plan.
 - That all of a run's batches share one limiter, that requests really arrive no faster than the limit, that waits are read correctly and honored, that the outcome shows before a stay, and that a run with no wait left exits at once. Scripted controllers check this, and so does a real HTTP server. A wait is missed if its answer's headers are broken or too large, or have a `Transfer-Encoding` other than a single `chunked` (see REVIEWS.md).
 - The timeout, trying again after a failure to connect, and not following redirects.
-- The values that are read from each row and each option, the address and the JSON's field names, the text of what's printed, including the worst error, the batch that's named and the line about staying, and which error gets exit code 1, 2 or 4.
+- The values that are read from each row and each option, that no option can be repeated, the address and the JSON's field names, the text of what's printed, including the worst error, the batch that's named and the line about staying, and which error gets exit code 1, 2 or 4.
 
 **Neither**
 - No real controller has been tried. The 0.009° that's allowed for the Earth's true turn is an assumption, which needs UTC to stay within 0.9 seconds of UT1.

@@ -218,7 +218,7 @@ fn main() -> u8 {
   claim if run returned _ { result == 0 }
   claim every run(_, _) failed failure { result == exit_code(failure) }
 
-  options = cli.read<Options>("keyhole") catch e { return cli.report(e) }
+  options = cli.read<Options>("keyhole", reject_repeats: true) catch e { return cli.report(e) }
   var last_wait = 0s, code: u8 = 0
   run(options, edit last_wait) catch failure { code = report_failure(failure) }
   stay_for(last_wait)
