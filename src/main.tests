@@ -841,6 +841,40 @@ test "a 503 whose list names no wait stops the run at once" with Peers = Scripte
   })
 }
 
+test "a 429 waits 10 seconds if it has a Retry-After, but no value in it can be read"
+    with Peers = ScriptedMount {} {
+  (answer, wait) = each(
+    (answer_with_wait(429, "3s"), 10s),
+    (answer_with_wait(429, "Mon, 01 Mar 2027 09:00:06 +0000"), 10s),
+    (answer_with_wait(429, "3s, 2"), 2s),
+    (FakeResponse { status: 429 }, 1s),
+  )
+  Peers.script = [answer]
+  with_tool(() => {
+    outcome = run_command(send_vega(batch_size: 3))
+    expect outcome.exit_code == 0 and Peers.request_times.size == 4
+    expect wait <= Peers.request_times[1] - Peers.request_times[0] <= wait + 50ms
+    expect outcome.stderr.count("couldn't read the wait") == if wait == 10s { 1 } else { 0 }
+  })
+}
+
+test "a 503 whose wait can't be read stops the run, which then stays for 10 seconds"
+    with Peers = ScriptedMount {} {
+  Peers.script = [answer_with_wait(503, each("soon", "soon, later"))]
+  with_tool(() => {
+    tool = start_command(send_vega(batch_size: 3))
+    expect becomes_true(500ms, () => tool.stderr().contains("staying"))
+    expect tool.stderr().lines() == [
+      "keyhole: couldn't read the wait in the controller's answer, so counting it as 10s",
+      "keyhole: batch 1 of 3 wasn't accepted: the controller answered 503",
+      "keyhole: the controller asked for a wait, so staying for 10s",
+    ]
+
+    expect tool.wait_for_exit(11s) == 3 and Peers.request_times.size == 1
+    expect 10s <= Clock.monotonic() - Peers.request_times[0] <= 10.1s
+  })
+}
+
 // The simulated clock starts just after 09:00.
 test "a controller's clock that's an hour fast doesn't stretch a wait"
     with Peers = ScriptedMount {} {

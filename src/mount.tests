@@ -265,6 +265,14 @@ test "a 429 with no usable wait holds back for a whole period" {
   expect session.batch_numbers() == [0, 0] and 60_000 <= session.gap_ms(1) <= 60_050
 }
 
+test "a wait isn't lost to a Transfer-Encoding that the client can't read" {
+  encoding = each("gzip, chunked", "identity", "chunked\r\ntransfer-encoding: chunked")
+  answer = "HTTP/1.1 429 X\r\nretry-after: 5\r\ntransfer-encoding: {encoding}\r\n\r\n0\r\n\r\n"
+  session = play(1, [[test_peers.send(0, answer), Step { action: :close }]])
+  expect session.stopped is none and session.batch_numbers() == [0, 0]
+  expect session.gap_ms(1) >= 5000
+}
+
 test "a wait of nothing doesn't lift the limit, even if the request was slow to arrive" {
   server = test_peers.Server { port: 80, dials: [:delay(3000), :delay(0)] }
   session = play(2, [asks_to_wait(each(200, 429, 503), "0")], server: server)
