@@ -122,6 +122,12 @@ fn answered_at(response: web.Response, now: Moment) -> Moment {
 // The longest wait that the controller asked for, with a batch that it accepted or one that it put
 // off. If it only says that there were too many requests, a whole period clears its count.
 fn requested_wait(sent: web.SendResult, limit: Limit) -> Duration? {
+  // A wait that's known to be asked for is never treated as none.
+  claim if sent is :response(answer)
+      and (answer.status == 429 or answer.headers.has("retry-after")) {
+    result is not none
+  }
+
   :response(response) = sent else return none
   now = answered_at(response, Clock.now())
   waits = header_values(response, "retry-after", now)

@@ -6,7 +6,7 @@ import test_peers { Step, response_steps, with_peers }
 with fake_net, Http = client.new_pool(quiet: true)
 
 data Arrival { at_ms: Int, message: Text }
-data Session { arrivals: List<Arrival>, stopped: Stopped?, length_ms: Int }
+data Session { arrivals: List<Arrival>, stopped: Stopped?, length_ms: Int, last_wait: Duration }
 
 const two_a_second = Limit { requests: 2, per: 1s }
 
@@ -47,7 +47,7 @@ fn play(
       var stopped: Stopped? = none
       var last_wait = 0s
       stream(site, limit, numbered_batches(count), 6, edit last_wait) catch e { stopped = e }
-      Session { arrivals: [], stopped, length_ms: (Clock.monotonic() - start).ms() }
+      Session { arrivals: [], stopped, length_ms: (Clock.monotonic() - start).ms(), last_wait }
     },
   )
   expect run.unfinished_steps.is_empty()
@@ -398,6 +398,64 @@ test "the next request comes as soon as every wait is over, by the answer's cloc
   }
 
   expect session.stopped is none and 0 <= session.gap_ms(1) - longest.ms() <= 150
+}
+
+// How an answer's head ends, and whether the client can then read any of its headers.
+table Ending    | text: Str                             | hides_all: Bool {
+  with_length   | "content-length: 0\r\n\r\n"           | false
+  with_nothing  | "\r\n"                                | false
+  chunked       | "transfer-encoding: chunked\r\n\r\n0\r\n\r\n" | false
+  gzipped       | "transfer-encoding: gzip, chunked\r\n\r\n0\r\n\r\n" | true
+  identity      | "transfer-encoding: identity\r\n\r\n" | true
+  chunked_twice | "transfer-encoding: chunked, chunked\r\n\r\n0\r\n\r\n" | true
+  bad_length    | "content-length: x\r\n\r\n"           | true
+  broken_off    | ""                                    | true
+  too_many      | many_headers                          | true
+  too_large     | large_header                          | true
+}
+
+const many_headers: Text = "a: b\r\n".repeat(1100) + "\r\n"
+const large_header: Text = "a: {"b".repeat(300_000)}\r\n\r\n"
+
+table RetryAfter | header: [u8]             | wait: Duration? {
+  absent         | ""                       | none
+  zero           | "retry-after: 0\r\n"     | 0s
+  long           | "Retry-After: 30\r\n"    | 30s
+  half_readable  | "retry-after: 3s, 2\r\n" | 2s
+  with_unit      | "RETRY-AFTER: 3s\r\n"    | none
+  other_zone     | "retry-after: Mon, 01 Mar 2027 09:00:06 +0000\r\n" | none
+  empty          | "retry-after:\r\n"       | none
+  not_text       | not_text_header          | none
+}
+
+const not_text_header: List<u8> = concat(["retry-after: ", [0xff], "\r\n"])
+
+test "every kind of answer gets its wait, or 10 seconds if that can't be read" {
+  status = each(200, 400, 429, 500, 503)
+  (retry_after, ending) = (each(RetryAfter.all), each(Ending.all))
+  per = if status == 429 { each(1s, 60s) } else { 60s }
+  head = concat(["HTTP/1.1 {status} X\r\n", retry_after.header, ending.text])
+  session = play(2, [[Step { action: :send(head) }, Step { action: :close }]], Limit {
+    requests: 1000,
+    per,
+  })
+
+  has_retry_after = retry_after is not :absent and not ending.hides_all
+  has_no_header = ending.hides_all or (retry_after is :absent and ending is :with_nothing)
+  named = if has_retry_after { retry_after.wait } else { none }
+  guessed = if has_retry_after or (has_no_header and status is 429 | 503) { 10s } else { 0s }
+  wait = named else if status == 429 { max(guessed, per) } else { guessed }
+
+  is_put_off = status == 429 or (status == 503 and named is not none)
+  if status == 200 or is_put_off {
+    expect session.stopped is none
+    expect session.batch_numbers() == if is_put_off { [0, 0, 1] } else { [0, 1] }
+    expect 0 <= session.gap_ms(1) - wait.ms() <= 150
+  } else {
+    is_refused = status == 400 or (status == 503 and has_retry_after)
+    expect session.stopped?.outcome == if is_refused { :not_taken } else { :unknown }
+    expect session.batch_numbers() == [0] and session.last_wait == wait
+  }
 }
 
 data Reply { wait_seconds: WaitSeconds?, delay_ms: u8 }
