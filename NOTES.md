@@ -8,7 +8,7 @@
 2. The worst error that I'm told to expect is never less than the real interpolation error, however the plan was rounded or fitted. It leaves out the Earth's true turn.
 3. Waypoint times are whole milliseconds that rise strictly, from my track's first point to its last.
 4. The controller gets every waypoint once, in order, in batches no longer than its batch size.
-5. The controller is never called faster than its limit allows, nor during a wait that it asked for, whether by this run or by one that I start after this one has finished.
+5. The controller is never called faster than its limit allows, nor during a wait that it asked for, whether by this run or by one that I start after this one has finished. That's as far as the wait can be read: one that can't counts as 10 seconds, even if more was meant, and an answer with no readable header names no wait unless it's a 429 or a 503. A wait that's known to be asked for is never treated as none.
 6. I'm never told that a track was sent unless the controller accepted all of it.
 7. Staying for a wait sends nothing, and never changes the exit code or delays the news of what was accepted.
 8. My mount is never asked to go past a limit that I gave, at a waypoint or between two.
@@ -35,6 +35,7 @@
 - Requests are evenly spaced, with no bursts. Each comes at least `--per` divided by `--requests` after the last answer, or after the start, so one run straight after another keeps to the limit too.
 - The controller's waits are honored however long or many they are, even with a 2xx. A 429 that names none waits for one `--per`. If an answer repeats `Retry-After`, or lists several values in one, the longest wait holds.
 - A wait until a date is the time from the answer's `Date` to that date, counted from the answer's arrival. Of several, the earliest `Date` counts. Without a readable one, this machine's clock decides.
-- A value in `Retry-After` or `Date` that can't be read is passed over, and the others still count. A date's own comma doesn't split a list. An answer whose headers break off, give an invalid length or are too large for the HTTP client (about 256 KB) names no wait. A 503 that names none stops the run, with exit code 3 if it has a `Retry-After` that can't be read, and 4 if it has none.
+- A value in `Retry-After` or `Date` that can't be read is passed over, and the others still count. A date's own comma doesn't split a list. An empty `Retry-After` can't be read, and a 429 or 503 that has no headers counts as one whose headers can't be read.
+- A 503 with no wait that can be read stops the run, with exit code 3 if a `Retry-After` is seen in it, and otherwise 4.
 - A failure to connect is tried again after 1, 2, 4 and 8 seconds, unless it can't pass by itself, as with a bad certificate. That count starts again once the controller has answered. A request times out after 10 seconds, and redirects aren't followed.
 - A new run starts again from the first batch.

@@ -25,7 +25,13 @@ Both report what to expect, `plan` on standard error:
 
     {"waypoints":[{"time_ms":1815620400000,"azimuth_deg":84.498311,"altitude_deg":75.392507}]}
 
-It should move each axis at a steady rate from one waypoint to the next. Times count from 1970 in UTC. Azimuth runs from north through east, and carries on past 360 or below 0 instead of jumping. Any 2xx accepts a batch, unless the controller is seen to stop reading before the batch's end. A 429, or a 503 with `Retry-After`, puts it off, and it's sent again after the wait. `Retry-After` may give seconds, a date or a list of them, and a date goes by the controller's own clock if the answer has a `Date`.
+It should move each axis at a steady rate from one waypoint to the next. Times count from 1970 in UTC. Azimuth runs from north through east, and carries on past 360 or below 0 instead of jumping. Any 2xx accepts a batch, unless the controller is seen to stop reading before the batch's end. A 429, or a 503 with a `Retry-After` that can be read, puts it off, and it's sent again after the wait. `Retry-After` may give seconds, a date or a list of them, and a date goes by the controller's own clock if the answer has a `Date`.
+
+**A wait that can't be read counts as 10 seconds,** and a line on standard error says that `send` "couldn't read the wait". That's so for:
+- Any answer that has a `Retry-After` with no value in it that can be read, such as `3s`, or a date that ends in `+0000` and not `GMT`.
+- A 429 or 503 in which no header at all can be read. None can if they break off, give an invalid length, are over 256 KB or 1,024 in number, or have a `Transfer-Encoding` other than a single `chunked`.
+
+Such a 429 still waits at least one `--per`. Such a 503 stops the run, and `send` then stays.
 
 **If the last answer asks for a wait,** `send` reports its outcome at once, and stays until the wait is over, so that your next run can't call too soon. It then exits with the code for that outcome. It says so on standard error:
 
@@ -104,6 +110,7 @@ With both rates at 2 or more and no other limit, any star above the horizon is f
 - **The reported error is the interpolation error alone.** The Earth's true turn can add up to 0.009°, which still leaves the mount within a tenth of a degree.
 - **Don't follow a fast target across a leap second.** It's left out of the time between rows, so a satellite that moves a degree a second can be a degree off, with no warning.
 - **Run only one `send` at a time for each controller.** Runs don't share the limit or the waits, and nothing is saved between them.
+- **A wait that can't be read may be cut short.** It counts as 10 seconds even if the controller meant more. An answer with no readable header names no wait at all, unless it's a 429 or a 503.
 - **A batch in doubt is never sent again unasked.** The run stops there, with exit code 4.
 - **`send` ends if its output is closed,** so `send … | head` can leave the controller with part of the track. A run that ends that way, or is killed, doesn't stay for a wait.
 
@@ -124,8 +131,9 @@ Printing and sending:
 - The batches hold every waypoint once, in order, and none is longer than the batch size. Each request carries one whole batch, and the program makes no other requests.
 - Batches are posted in order. One is posted again only if it's known not to have been taken.
 - `send` exits with 0 only if each batch got a 2xx and wasn't seen to be cut off, with 1 or 2 only if nothing was sent, and with 3 only if the batch that it stopped at is known not to have been taken.
-- Every request waits its turn at a rate limiter. At the start and after each request, the limiter is told to pause for `--per` divided by `--requests`, and for any wait that was read from the answer.
-- If a wait was read from the last answer, `send` stays for it before it exits with a code from 0 to 4. It reports any failure first, and staying doesn't change the code.
+- Every request waits its turn at a rate limiter. At the start and after each request, the limiter is told to pause for `--per` divided by `--requests`, and for any wait that the answer counts as asking for.
+- A 429, or an answer in which a `Retry-After` is seen, always counts as asking for a wait. With a `Retry-After`, that's a value that was read from it, or else at least 10 seconds.
+- If the last answer counts as asking for a wait, `send` stays for it before it exits with a code from 0 to 4. It reports any failure first, and staying doesn't change the code.
 
 **These proofs stop short of the text that you and the controller see.** The function that writes an angle is proved to give exactly the places that you asked for, lose no digit, and use a minus sign only below zero. That each row and request is written with it, with each angle in its right place, is only tested.
 
@@ -146,7 +154,7 @@ For each pair of waypoints, the program works out a bound on the error at every 
 - That gaps are shorter near the keyhole, and that stars and satellites aren't refused when there are no limits, however close they come to the zenith.
 - That easing follows every star at 2° a second. It's tried on drawn sites, starts, rates and distances from the zenith, with one, two and six places, and compared with the model.
 - The order in which limits are judged, the time and the words in a refusal, and that taking each refusal's advice leads to a plan.
-- That all of a run's batches share one limiter, that requests really arrive no faster than the limit, that waits are read correctly and honored, that the outcome shows before a stay, and that a run with no wait left exits at once. Scripted controllers check this, and so does a real HTTP server. A wait is missed if its answer's headers are broken or too large, or have a `Transfer-Encoding` other than a single `chunked` (see REVIEWS.md).
+- That all of a run's batches share one limiter, that requests really arrive no faster than the limit, that waits are read correctly and honored, which ones count as 10 seconds, that the outcome shows before a stay, and that a run with no wait left exits at once. Scripted controllers check this, and so does a real HTTP server.
 - The timeout, trying again after a failure to connect, and not following redirects.
 - The values that are read from each row and each option, that no option can be repeated, the address and the JSON's field names, the text of what's printed, including the worst error, the batch that's named and the line about staying, and which error gets exit code 1, 2 or 4.
 

@@ -209,7 +209,7 @@ fn main() -> u8 {
 
   // No wait outlasts the run. Each is slept through, unless the limiter has given a turn since.
   claim after mount.requested_wait(_, _) returned some(wait) {
-    wait <= 0s or rate_limit.wait_for_turn returned _ or Timer.sleep(wait) called
+    wait.length <= 0s or rate_limit.wait_for_turn returned _ or Timer.sleep(wait.length) called
   }
 
   // Staying comes after every request and after the news, and the run alone decides the exit code.

@@ -757,7 +757,7 @@ test "a run reports its outcome at once, and then stays for its last answer's wa
 
 test "a run exits at once if its last answer has no wait, or one of zero"
     with Peers = ScriptedMount {} {
-  Peers.script = [each(FakeResponse {}, answer_with_wait(200, "0"), answer_with_wait(200, "soon"))]
+  Peers.script = [each(FakeResponse {}, answer_with_wait(200, "0"))]
   with_tool(() => {
     expect run_command(send_vega())
       == CommandResult { stdout: "{vega_summary}Batch 1 of 1 accepted\n" }
@@ -831,13 +831,18 @@ test "each value in a list of waits or dates counts" with Peers = ScriptedMount 
   })
 }
 
-test "a 503 whose list names no wait stops the run at once" with Peers = ScriptedMount {} {
-  Peers.script = [answer_with_wait(503, "soon, later")]
+test "a run stays for 10 seconds if its last batch is accepted with a wait that can't be read"
+    with Peers = ScriptedMount {} {
+  Peers.script = [answer_with_wait(200, "soon")]
   with_tool(() => {
     outcome = run_command(send_vega())
-    expect outcome.exit_code == 3 and Peers.request_times.size == 1
-    expect outcome.stderr == "keyhole: batch 1 of 1 wasn't accepted: the controller answered 503\n"
-    expect Clock.monotonic() - Peers.request_times[0] < 50ms
+    expect outcome.exit_code == 0 and outcome.stdout == "{vega_summary}Batch 1 of 1 accepted\n"
+    expect outcome.stderr.lines() == [
+      "keyhole: couldn't read the wait in the controller's answer, so counting it as 10s",
+      "keyhole: the controller asked for a wait, so staying for 10s",
+    ]
+
+    expect 10s <= Clock.monotonic() - Peers.request_times[0] <= 10.1s
   })
 }
 

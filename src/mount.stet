@@ -119,22 +119,55 @@ fn answered_at(response: web.Response, now: Moment) -> Moment {
   dates.min() else now
 }
 
-// The longest wait that the controller asked for, with a batch that it accepted or one that it put
-// off. If it only says that there were too many requests, a whole period clears its count.
-fn requested_wait(sent: web.SendResult, limit: Limit) -> Duration? {
+// The longest wait that can be read in an answer.
+fn named_wait(response: web.Response) -> Duration? {
+  now = answered_at(response, Clock.now())
+  header_values(response, "retry-after", now)
+    .filter_map(value => time.parse_retry_after(value, now, limit: forever))
+    .max()
+}
+
+// The client gives no headers at all if they break off, are too many or too large, or have a length
+// or a Transfer-Encoding that it can't use. Only a status that usually has a wait then suggests
+// one.
+fn may_have_asked_for_wait(response: web.Response) -> Bool {
+  response.headers.has("retry-after")
+    or (response.status is 429 | 503 and response.headers.raw().is_empty())
+}
+
+// What an answer counts as asking for, if its wait can't be read.
+const guessed_wait = 10s
+
+data Wait { length: Duration, is_guessed: Bool }
+
+// The wait that the controller asked for, with a batch that it accepted or one that it didn't.
+fn requested_wait(sent: web.SendResult, limit: Limit) -> Wait? {
   // A wait that's known to be asked for is never treated as none.
   claim if sent is :response(answer)
       and (answer.status == 429 or answer.headers.has("retry-after")) {
     result is not none
   }
 
-  :response(response) = sent else return none
-  now = answered_at(response, Clock.now())
-  waits = header_values(response, "retry-after", now)
-    .filter_map(value => time.parse_retry_after(value, now, limit: forever))
+  // Only a value that was read can make a Retry-After count for less than 10 seconds.
+  claim if sent is :response(answer) and answer.headers.has("retry-after") {
+    result is some(wait) and (wait.length >= 10s or named_wait returned some(wait.length))
+  }
 
-  if waits.max() is some(wait) { return wait }
-  if response.status == 429 { limit.per } else { none }
+  :response(response) = sent else return none
+  if named_wait(response) is some(length) { return Wait { length, is_guessed: false } }
+
+  // If there were too many requests, a whole period clears the controller's count.
+  period = if response.status == 429 { limit.per } else { 0s }
+  if may_have_asked_for_wait(response) {
+    return Wait { length: max(guessed_wait, period), is_guessed: true }
+  }
+
+  if response.status == 429 { Wait { length: period, is_guessed: false } } else { none }
+}
+
+// Whether the batch is to be sent again after the wait.
+fn puts_off(sent: web.SendResult, wait: Wait) -> Bool {
+  sent.status() == 429 or (sent.status() == 503 and not wait.is_guessed)
 }
 
 // How long to wait after each failure to connect in a row, before giving up.
@@ -147,7 +180,7 @@ spec fn is_held_back(limit: Limit) -> Bool {
     Turns.pause(limit.spacing()) called and any requested_wait(answer, its_limit) returned wait {
       identical(answer, sent)
         and its_limit == limit
-        and if wait is some(duration) { Turns.pause(duration) called }
+        and if wait is some(asked) { Turns.pause(asked.length) called }
     }
   }
 }
@@ -155,7 +188,7 @@ spec fn is_held_back(limit: Limit) -> Bool {
 // The limiter has given a turn since each wait that was asked for, apart from this one.
 spec fn is_only_wait_left(last_wait: Duration) -> Bool {
   after requested_wait(_, _) returned some(wait) {
-    wait == last_wait or rate_limit.wait_for_turn returned _
+    wait.length == last_wait or rate_limit.wait_for_turn returned _
   }
 }
 
@@ -213,17 +246,22 @@ fn deliver(
     // The controller counts a request when it arrives, which may be as late as its answer.
     Turns.pause(limit.spacing())
     wait = requested_wait(sent, limit)
-    if wait is some(duration) { Turns.pause(duration) }
-    last_wait = wait else 0s
+    if wait is some(asked) { Turns.pause(asked.length) }
+    last_wait = wait?.length else 0s
+    if wait is some(Wait { is_guessed: true, .. }) {
+      Log.line(
+        "keyhole: couldn't read the wait in the controller's answer, so counting it as {last_wait}"
+      )
+    }
 
     if sent is :response(response) and response.ok() and not response.upload_incomplete { return }
     if not sent.shows_not_done() {
       fail Undelivered { outcome: :unknown, reason: describe(sent) }
     }
 
-    if sent.status() is some(429 | 503) and wait is some(duration) {
+    if wait is some(asked) and puts_off(sent, asked) {
       failed_connections = 0
-      Log.line("keyhole: the controller is busy, so waiting {duration}")
+      Log.line("keyhole: the controller is busy, so waiting {asked.length}")
     } else if sent is :not_sent(cause)
         and not cause.is_lasting()
         and reconnect_waits.get(failed_connections) is some(duration) {

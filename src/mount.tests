@@ -281,7 +281,7 @@ test "a wait of nothing doesn't lift the limit, even if the request was slow to 
 
 test "a wait too long to count isn't taken for none" {
   answer = web.reply(429, headers: [("retry-after", "9".repeat(30))])
-  expect requested_wait(answer, two_a_second) is some(wait) and wait >= 87_600h
+  expect requested_wait(answer, two_a_second) is some(wait) and wait.length >= 87_600h
 }
 
 test "only a 429, or a 503 with a usable wait, puts a batch off" {
@@ -395,6 +395,11 @@ test "the next request comes as soon as every wait is over, by the answer's cloc
     if listed.value is :wait_until(end) {
       for clock in clocks { longest = max(longest, end.moment(hour) - clock) }
     }
+  }
+
+  if values.any(listed => listed.value is :unreadable_wait(_))
+      and not values.any(listed => listed.value is :wait_for(_) | :wait_until(_)) {
+    longest = 10s
   }
 
   expect session.stopped is none and 0 <= session.gap_ms(1) - longest.ms() <= 150
