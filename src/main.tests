@@ -2,8 +2,8 @@
 import json { Json }
 import time
 import server/scenarios {
-  CommandResult, FakeResponse, PeerRequest, Peers, becomes_true, peer_address, run_command,
-  set_peer, start_command, write_file,
+  CommandResult, FakeResponse, PeerRequest, Peers, becomes_true, move_clock, peer_address,
+  run_command, set_peer, start_command, write_file,
 }
 import ./interpolation { Decimals, Degrees, Waypoint }
 import ./model
@@ -889,5 +889,30 @@ test "a controller's clock that's an hour fast doesn't stretch a wait"
   with_tool(() => {
     expect run_command(send_vega()).stderr == "keyhole: the controller is busy, so waiting 2s\n"
     expect 2s <= Peers.request_times[1] - Peers.request_times[0] <= 2050ms
+  })
+}
+
+// ## Late batches
+
+fn set_clock(to: Str) {
+  move_clock((time.parse(to) else panic("not a time")) - Clock.now())
+}
+
+fn late_lines(numbers: [Int], batch_count: Int) -> Text {
+  numbers
+    .map(n => "keyhole: batch {n} of {batch_count} was late, so the mount may be off the target\n")
+    .join("")
+}
+
+// Batch 2 begins with 04:14:33.856, but the waypoint before it is at 04:12:01.280.
+test "a batch is late if the mount should already have set off for it"
+    with Peers = ScriptedMount {} {
+  (now, late) = each(("2027-07-15T02:00:00Z", ""), ("2027-07-15T04:14:00Z", late_lines([1, 2], 3)))
+  with_tool(() => {
+    set_clock(now)
+    progress = "Batch 1 of 3 accepted\nBatch 2 of 3 accepted\nBatch 3 of 3 accepted\n"
+    expect run_command(send_vega(batch_size: 3))
+      == CommandResult { stdout: vega_summary + progress, stderr: late }
+    expect run_command("plan vega.csv --lat 38.92 --lon -77.07").stderr == vega_summary
   })
 }
