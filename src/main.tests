@@ -916,3 +916,63 @@ test "a batch is late if the mount should already have set off for it"
     expect run_command("plan vega.csv --lat 38.92 --lon -77.07").stderr == vega_summary
   })
 }
+
+// An answer that takes a while, and may put the batch off or ask for a wait after it.
+data SlowAnswer { is_put_off: Bool, delay_tenths: Tenths, wait_seconds: WaitSeconds }
+type Tenths = Int where 0 <= it <= 50
+type SlowAnswers = List<SlowAnswer> where it.size <= 6
+type SmallBatch = Int where 1 <= it <= 4
+type LeadSeconds = Int where -30 <= it <= 10
+
+// A controller that notes when it accepts each batch, by the clock of the program's machine.
+shared type TimedMount { script: List<SlowAnswer> = [], accepted_at: List<Moment> = [] }
+
+TimedMount is Peers {
+  fn respond(edit self, _request: PeerRequest) -> FakeResponse {
+    answer = if @script.is_empty() {
+      SlowAnswer { is_put_off: false, delay_tenths: 0, wait_seconds: 0 }
+    } else {
+      @script.remove(0)
+    }
+
+    if not answer.is_put_off { @accepted_at.push(Clock.now() + 100ms * answer.delay_tenths) }
+    FakeResponse {
+      ..answer_with_wait(if answer.is_put_off { 429 } else { 200 }, "{answer.wait_seconds}"),
+      delay_ms: 100 * answer.delay_tenths,
+    }
+  }
+}
+
+test "every batch that's accepted late is reported, and no other is" (
+  answers: SlowAnswers,
+  batch_size: SmallBatch,
+  lead_seconds: LeadSeconds,
+) with Peers = TimedMount {} {
+  Peers.script = answers
+  with_tool(() => {
+    // This is a satellite's pass of 30 seconds, wherever the sky has turned to.
+    start = Moment.from_seconds(Clock.now().seconds() + lead_seconds)
+    overhead_deg =
+      (model.meridian + F64(start.ms() - model.noon_ms) / 239_344.696_6).floor_mod(360.0)
+    write_file(
+      "pass.csv",
+      "time,ra_deg,dec_deg\n{start},{overhead_deg},25\n{start + 30s},{overhead_deg},55\n",
+    )
+
+    pass = "pass.csv --lat 40 --lon 1"
+    waypoints = printed_waypoints(run_command("plan {pass}").stdout)
+    limits = "--batch-size {batch_size} --requests 1 --per 2s"
+    outcome = run_command("send {pass} --mount {peer_address("mount")} {limits}")
+    batch_count = waypoints.size.ceil_div(batch_size)
+    expect outcome.exit_code == 0 and Peers.accepted_at.size == batch_count > 1
+
+    for i, accepted_at in Peers.accepted_at {
+      set_off_at = Moment.from_ms(waypoints[max(i * batch_size - 1, 0)].time_ms)
+      reports = outcome.stderr.count(late_lines([i + 1], batch_count))
+
+      // The answer takes a few milliseconds to get back.
+      if accepted_at > set_off_at { expect reports == 1 }
+      if accepted_at + 10ms <= set_off_at { expect reports == 0 }
+    }
+  })
+}
