@@ -1,7 +1,7 @@
 # Notes
 
 ## Open questions
-- **Should a first azimuth that rounds up to 360 stay there even if the plan is then eased or flipped?** It stays in any plan that keeps the limits as it is. Any other plan gets its turns by the rule for limits, where 0 and 360 tie and the lower wins, as they do with six places.
+- **Is a batch accepted when its 2xx begins, or when that answer ends?** It's taken to be when the answer ends, or the request times out, since the HTTP client doesn't tell when the final status came. So a controller that answers in time but holds back its body can have a batch called late that it took up to 10 seconds earlier. No late batch is missed.
 
 ## Rules that must always hold
 1. Between waypoints, my telescope never points more than a tenth of a degree from the target, measured on the sky, however the plan was rounded, or fitted to my mount.
@@ -15,6 +15,7 @@
 9. A track is never refused if the plan that it gets with no limits, and the same `--decimals`, would keep mine as it is, unwound or flipped.
 10. No waypoint that's printed or sent has an angle with more decimal places than I asked for.
 11. `send` sends just the waypoints that `plan` prints for the same options.
+12. I'm told of every batch that was accepted late, and no other is called late.
 
 ## Other rules that a user would notice
 - Every move is held to 0.09°, and a track is refused if even a move of one millisecond is over that. The rest is room for using mean sidereal time and taking UTC for UT1, which can add 0.009° that the reported error leaves out.

@@ -27,6 +27,10 @@ Both report what to expect, `plan` on standard error:
 
 It should move each axis at a steady rate from one waypoint to the next. Times count from 1970 in UTC. Azimuth runs from north through east, and carries on past 360 or below 0 instead of jumping. Any 2xx accepts a batch, unless the controller is seen to stop reading before the batch's end. A 429, or a 503 with a `Retry-After` that can be read, puts it off, and it's sent again after the wait. `Retry-After` may give seconds, a date or a list of them, and a date goes by the controller's own clock if the answer has a `Date`.
 
+**A batch is late** if it's accepted, by this machine's clock, after the mount should have set off for its first waypoint. That's the time of the waypoint before, or the track's start for batch 1. It's sent all the same, and the exit code doesn't change, but `send` says so on standard error as each is accepted:
+
+    keyhole: batch 6 of 12 was late, so the mount may be off the target
+
 **A wait that can't be read counts as 10 seconds,** and a line on standard error says that `send` "couldn't read the wait". That's so for:
 - Any answer that has a `Retry-After` with no value in it that can be read, such as `3s`, or a date that ends in `+0000` and not `GMT`.
 - A 429 or 503 in which no header at all can be read. None can if they break off, give an invalid length, are over 256 KB or 1,024 in number, or have a `Transfer-Encoding` other than a single `chunked`.
@@ -131,6 +135,7 @@ Printing and sending:
 - The batches hold every waypoint once, in order, and none is longer than the batch size. Each request carries one whole batch, and the program makes no other requests.
 - Batches are posted in order. One is posted again only if it's known not to have been taken.
 - `send` exits with 0 only if each batch got a 2xx and wasn't seen to be cut off, with 1 or 2 only if nothing was sent, and with 3 only if the batch that it stopped at is known not to have been taken.
+- A batch that's accepted after the time that was worked out for it is reported as late before `send` goes on, and no other is. That it's the right time, and that the clock is read as the answer ends, is only tested.
 - Every request waits its turn at a rate limiter. At the start and after each request, the limiter is told to pause for `--per` divided by `--requests`, and for any wait that the answer counts as asking for.
 - A 429, or an answer in which a `Retry-After` is seen, always counts as asking for a wait. With a `Retry-After`, that's a value that was read from it, or else at least 10 seconds.
 - If the last answer counts as asking for a wait, `send` stays for it before it exits with a code from 0 to 4. It reports any failure first, and staying doesn't change the code.
@@ -156,7 +161,7 @@ For each pair of waypoints, the program works out a bound on the error at every 
 - The order in which limits are judged, the time and the words in a refusal, and that taking each refusal's advice leads to a plan.
 - That all of a run's batches share one limiter, that requests really arrive no faster than the limit, that waits are read correctly and honored, which ones count as 10 seconds, that the outcome shows before a stay, and that a run with no wait left exits at once. Scripted controllers check this, and so does a real HTTP server.
 - The timeout, trying again after a failure to connect, and not following redirects.
-- The values that are read from each row and each option, that no option can be repeated, the address and the JSON's field names, the text of what's printed, including the worst error, the batch that's named and the line about staying, and which error gets exit code 1, 2 or 4.
+- The values that are read from each row and each option, that no option can be repeated, the address and the JSON's field names, the text of what's printed, including the worst error, the batch that's named and the lines about waits and late batches, and which error gets exit code 1, 2 or 4.
 
 **Neither**
 - No real controller has been tried. The 0.009° that's allowed for the Earth's true turn is an assumption, which needs UTC to stay within 0.9 seconds of UT1.

@@ -375,7 +375,7 @@ test "the controller gets the waypoints that plan prints" {
     planned = run_command(plan_overhead)
     progress = "Batch 1 of 3 accepted\nBatch 2 of 3 accepted\nBatch 3 of 3 accepted\n"
     expect run_command(send_command("overhead.csv"))
-      == CommandResult { stdout: planned.stderr + progress }
+      == CommandResult { stdout: planned.stderr + progress, stderr: late_lines([1, 2, 3], 3) }
     expect Peers.waypoints == printed_waypoints(planned.stdout)
   })
 }
@@ -465,7 +465,7 @@ test "a refused batch is named" with Peers = FakeMount { capacity: 5 } {
     outcome = run_command(send_command("overhead.csv"))
     expect outcome.exit_code == 3 and Peers.request_times.size == 2
     expect outcome.stderr
-      == "keyhole: batch 2 of 3 wasn't accepted: the controller answered 409 full\n"
+      == "{late_lines([1], 3)}keyhole: batch 2 of 3 wasn't accepted: the controller answered 409 full\n"
   })
 }
 
@@ -700,8 +700,11 @@ test "the controller gets the very digits that are printed, however the plan was
       )
     }
 
-    expect run_command("send {options} {one_batch()}")
-      == CommandResult { stdout: "{planned.stderr}Batch 1 of 1 accepted\n" }
+    expect run_command("send {options} {one_batch()}") == CommandResult {
+      stdout: "{planned.stderr}Batch 1 of 1 accepted\n",
+      stderr: late_lines([1], 1),
+    }
+
     expect Peers.bodies == ["\{\"waypoints\":[{objects.join(",")}]}"]
   })
 }

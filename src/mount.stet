@@ -192,14 +192,14 @@ spec fn is_only_wait_left(last_wait: Duration) -> Bool {
   }
 }
 
-// Returns once the controller has accepted the batch.
+// Returns the time at which the controller's acceptance of the batch had arrived.
 fn deliver(
   api: web.Client,
   limit: Limit,
   batch: [Waypoint],
   decimals: Decimals,
   edit last_wait: Duration,
-) {
+) -> Moment {
   // Every request has a turn of its own.
   claim before post(_, _, _) {
     last rate_limit.wait_for_turn returned _
@@ -242,6 +242,7 @@ fn deliver(
     }
 
     sent = post(api, batch, decimals)
+    ended_at = Clock.now()
 
     // The controller counts a request when it arrives, which may be as late as its answer.
     Turns.pause(limit.spacing())
@@ -254,7 +255,10 @@ fn deliver(
       )
     }
 
-    if sent is :response(response) and response.ok() and not response.upload_incomplete { return }
+    if sent is :response(response) and response.ok() and not response.upload_incomplete {
+      return ended_at
+    }
+
     if not sent.shows_not_done() {
       fail Undelivered { outcome: :unknown, reason: describe(sent) }
     }
@@ -273,6 +277,23 @@ fn deliver(
     }
   }
 }
+
+// When the mount should set off for the first waypoint of batch `i`. That's the time of the
+// waypoint before it, or the track's start.
+fn set_off_at(batches: [List<Waypoint>], i: Int) -> Moment {
+  before = if i == 0 { batches[0][0] } else { batches[i - 1][batches[i - 1].size - 1] }
+  Moment.from_ms(before.time_ms)
+}
+
+fn report_late(i: Int, batch_count: Int) {
+  Log.line("keyhole: batch {i + 1} of {batch_count} was late, so the mount may be off the target")
+}
+
+spec fn is_latest_late(batches: [List<Waypoint>]) -> Bool {
+  last deliver returned accepted_at and accepted_at > set_off_at(batches, deliver.calls.size - 1)
+}
+
+spec fn is_latest_reported() -> Bool { report_late(i: deliver.calls.size - 1) called }
 
 // Sends the batches in order, and stops at the first that isn't accepted. Either way, it leaves
 // the wait that came with the last answer in `last_wait`, for the caller to stay for.
@@ -306,17 +327,26 @@ pub fn stream(
 
   claim is_only_wait_left(last_wait)
 
+  // A batch that's accepted late is reported before the stream goes on or ends, and no other is.
+  claim before deliver(_, _, _, _, _) { not is_latest_late(batches) or is_latest_reported() }
+  claim not is_latest_late(batches) or is_latest_reported()
+  claim before report_late(i, _) { i == deliver.calls.size - 1 and is_latest_late(batches) }
+
   api = web.Client { site, timeout: 10s }
   with Turns = rate_limit.Limiter.new(rate_limit.WindowLimit { n: 1, per: limit.spacing() }) {
     // Another run may have only just ended.
     Turns.pause(limit.spacing())
 
     for i, batch in batches {
-      deliver(api, limit, batch, decimals, edit last_wait) catch e {
+      invariant deliver.calls.size == i
+      invariant not is_latest_late(batches) or is_latest_reported()
+
+      accepted_at = deliver(api, limit, batch, decimals, edit last_wait) catch e {
         fail Stopped { accepted: i, outcome: e.outcome, reason: e.reason }
       }
 
       Console.print("Batch {i + 1} of {batches.size} accepted")
+      if accepted_at > set_off_at(batches, i) { report_late(i, batches.size) }
     }
   }
 }
