@@ -979,3 +979,41 @@ test "every batch that's accepted late is reported, and no other is" (
     }
   })
 }
+
+// ## Announcing pauses
+
+// Vega is still to come, so no batch is late.
+fn send_vega_at(requests: Int, per: Duration) -> Text {
+  send_vega(batch_size: 3).replace("--requests 10 --per 1s", "--requests {requests} --per {per}")
+}
+
+fn wait_line(wait: Duration) -> Text {
+  "keyhole: the controller asked for a wait, so waiting {wait}\n"
+}
+
+fn spacing_line(spacing: Duration) -> Text {
+  "keyhole: keeping to the controller's limit, so waiting {spacing} before each request\n"
+}
+
+test "a wait that comes with an acceptance is announced as it begins"
+    with Peers = ScriptedMount {} {
+  Peers.script = [answer_with_wait(200, "30")]
+  with_tool(() => {
+    tool = start_command(send_vega(batch_size: 3))
+    expect becomes_true(500ms, () => tool.stderr() == wait_line(30s))
+    expect tool.wait_for_exit(31s) == 0 and tool.stderr() == wait_line(30s)
+    expect Peers.request_times[1] - Peers.request_times[0] >= 30s
+  })
+}
+
+test "a spacing of 5 seconds or more is announced once, before the first request"
+    with Peers = ScriptedMount {} {
+  (per, announced) = each((4s, ""), (5s, spacing_line(5s)), (1h, spacing_line(1h)))
+  with_tool(() => {
+    began = Clock.monotonic()
+    tool = start_command(send_vega_at(1, per))
+    expect becomes_true(500ms, () => tool.stdout() == vega_summary and tool.stderr() == announced)
+    expect tool.wait_for_exit(per * 4) == 0 and tool.stderr() == announced
+    expect Peers.request_times[0] - began >= per
+  })
+}
