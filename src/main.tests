@@ -789,14 +789,15 @@ data DrawnAnswer { status: DrawnStatus, wait_seconds: WaitSeconds? }
 type WaitSeconds = Int where 0 <= it <= 5
 type DrawnAnswers = List<DrawnAnswer> where it.size <= 6
 
+fn DrawnAnswer.response(self) -> FakeResponse {
+  seconds = @wait_seconds else return FakeResponse { status: @status.code }
+  answer_with_wait(@status.code, "{seconds}")
+}
+
 test "however runs end, one straight after another never calls during a wait" (
   answers: DrawnAnswers,
 ) with Peers = ScriptedMount {} {
-  Peers.script = answers.map(answer => {
-    seconds = answer.wait_seconds else return FakeResponse { status: answer.status.code }
-    answer_with_wait(answer.status.code, "{seconds}")
-  })
-
+  Peers.script = answers.map(answer => answer.response())
   with_tool(() => {
     while Peers.request_times.size <= answers.size { _ = run_command(send_vega(batch_size: 4)) }
 
@@ -1015,5 +1016,44 @@ test "a spacing of 5 seconds or more is announced once, before the first request
     expect becomes_true(500ms, () => tool.stdout() == vega_summary and tool.stderr() == announced)
     expect tool.wait_for_exit(per * 4) == 0 and tool.stderr() == announced
     expect Peers.request_times[0] - began >= per
+  })
+}
+
+type PerSeconds = Int where 1 <= it <= 16
+type FewRequests = Int where 1 <= it <= 3
+
+test "whatever the answers, each wait and a long spacing get one line as they begin" (
+  answers: DrawnAnswers,
+  requests: FewRequests,
+  per_seconds: PerSeconds,
+) with Peers = ScriptedMount {} {
+  Peers.script = answers.map(answer => answer.response())
+  per = 1s * per_seconds
+  with_tool(() => {
+    tool = start_command(send_vega_at(requests, per))
+    scenarios.wait(100ms)
+    expect tool.stderr().lines().size == if per >= 5s * requests { 1 } else { 0 }
+
+    for i, answer in answers {
+      if tool.exit_code() is not none or tool.stderr().contains("staying") { break }
+
+      said = tool.stderr().size
+      expect becomes_true(20s, () => Peers.request_times.size > i)
+      scenarios.wait(20ms)
+      expect Peers.request_times.size == i + 1
+      lines = tool.stderr()[said..]
+        .lines()
+        .filter(line => line.contains(", so waiting") or line.contains(", so staying"))
+
+      seconds = answer.wait_seconds else if answer.status is :too_many { per_seconds } else { 0 }
+      if seconds > 0 {
+        expect lines.size == 1 and lines[0].ends_with(" {1s * seconds}")
+      } else if answer.status is :accepted {
+        expect lines.is_empty()
+      }
+    }
+
+    _ = tool.wait_for_exit(2m)
+    expect tool.stderr().count("before each request") <= 1
   })
 }
