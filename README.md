@@ -31,6 +31,11 @@ It should move each axis at a steady rate from one waypoint to the next. Times c
 
     keyhole: batch 6 of 12 was late, so the mount may be off the target
 
+**Pauses are announced** on standard error as they begin. That's every wait over 0 that the controller asks for, and once in a run, the spacing of `--per` divided by `--requests` if that's 5 seconds or more. Even the first request waits for the spacing.
+
+    keyhole: keeping to the controller's limit, so waiting 5s before each request
+    keyhole: the controller asked for a wait, so waiting 30s
+
 **A wait that can't be read counts as 10 seconds,** and a line on standard error says that `send` "couldn't read the wait". That's so for:
 - Any answer that has a `Retry-After` with no value in it that can be read, such as `3s`, or a date that ends in `+0000` and not `GMT`.
 - A 429 or 503 in which no header at all can be read. None can if they break off, give an invalid length, are over 256 KB or 1,024 in number, or have a `Transfer-Encoding` other than a single `chunked`.
@@ -159,7 +164,7 @@ For each pair of waypoints, the program works out a bound on the error at every 
 - That gaps are shorter near the keyhole, and that stars and satellites aren't refused when there are no limits, however close they come to the zenith.
 - That easing follows every star at 2° a second. It's tried on drawn sites, starts, rates and distances from the zenith, with one, two and six places, and compared with the model.
 - The order in which limits are judged, the time and the words in a refusal, and that taking each refusal's advice leads to a plan.
-- That all of a run's batches share one limiter, that requests really arrive no faster than the limit, that waits are read correctly and honored, which ones count as 10 seconds, that the outcome shows before a stay, and that a run with no wait left exits at once. Scripted controllers check this, and so does a real HTTP server.
+- That all of a run's batches share one limiter, that requests really arrive no faster than the limit, that waits are read correctly and honored, which ones count as 10 seconds, that pauses are announced, that the outcome shows before a stay, and that a run with no wait left exits at once. Scripted controllers check this, and so does a real HTTP server.
 - The timeout, trying again after a failure to connect, and not following redirects.
 - The values that are read from each row and each option, that no option can be repeated, the address and the JSON's field names, the text of what's printed, including the worst error, the batch that's named and the lines about waits and late batches, and which error gets exit code 1, 2 or 4.
 

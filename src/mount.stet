@@ -295,6 +295,9 @@ spec fn is_latest_late(batches: [List<Waypoint>]) -> Bool {
 
 spec fn is_latest_reported() -> Bool { report_late(i: deliver.calls.size - 1) called }
 
+// A spacing this long is announced, since the run would seem to hang.
+const long_spacing = 5s
+
 // Sends the batches in order, and stops at the first that isn't accepted. Either way, it leaves
 // the wait that came with the last answer in `last_wait`, for the caller to stay for.
 pub fn stream(
@@ -336,6 +339,11 @@ pub fn stream(
   with Turns = rate_limit.Limiter.new(rate_limit.WindowLimit { n: 1, per: limit.spacing() }) {
     // Another run may have only just ended.
     Turns.pause(limit.spacing())
+    if limit.spacing() >= long_spacing {
+      Log.line(
+        "keyhole: keeping to the controller's limit, so waiting {limit.spacing()} before each request"
+      )
+    }
 
     for i, batch in batches {
       invariant deliver.calls.size == i
@@ -347,6 +355,11 @@ pub fn stream(
 
       Console.print("Batch {i + 1} of {batches.size} accepted")
       if accepted_at > set_off_at(batches, i) { report_late(i, batches.size) }
+
+      // After the last batch, the caller announces its stay.
+      if last_wait > 0s and i < batches.size - 1 {
+        Log.line("keyhole: the controller asked for a wait, so waiting {last_wait}")
+      }
     }
   }
 }
