@@ -61,6 +61,26 @@ test "a star that's given by many rows is eased too" {
   _ = checked_plan(star_over(0.0, 0.0, times_ms), 2)
 }
 
+// The same star, with its listed position changed by that much in every row after `after_ms`.
+fn jumping(star: model.Scene, after_ms: Int, east: F64, north: F64) -> model.Scene {
+  points = star.points.map(row => {
+    ms = row.time_ms - model.noon_ms
+    if ms > after_ms {
+      point(ms, row.right_ascension + east, row.declination + north)
+    } else {
+      row
+    }
+  })
+
+  model.Scene { ..star, points }
+}
+
+// A waypoint falls just before this swing starts, and the jump comes between the two.
+test "no sliver of a move before a swing makes a jump too fast" {
+  star = star_over(4.1572, 0.0155, [-609_185, -44_131, -43_131, 683_246])
+  _ = checked_plan(jumping(star, -44_131, -0.01, 0.01), 2)
+}
+
 test "the nadir is eased too" {
   _ = checked_plan(
     model.scene([-600_000, 600_000].map(ms => point(ms, meridian - 180.0, -40.0))),

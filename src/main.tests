@@ -8,6 +8,7 @@ import server/scenarios {
 import ./interpolation { Decimals, Degrees, Waypoint }
 import ./model
 import ./sky
+import ./track
 
 with scenarios
 
@@ -286,6 +287,49 @@ test "the example with limits in README.md prints what it says" {
       exit_code: 1,
       stderr: "keyhole: the track doesn't fit the mount: at 2027-07-15T04:42:02.091Z it needs --min-az -87.764236\n",
     }
+  })
+}
+
+// A star whose last digit changes 8 seconds after it passes the zenith.
+fn relisted_star() -> model.Scene {
+  rows = [("24:00", 55.84), ("29:28", 55.84), ("29:29", 55.85), ("35:00", 55.85)]
+  points = rows.map(((clock, right_ascension)) => track.Point {
+    time_ms: (time.parse("2027-08-09T00:{clock}Z") else panic("not a time")).ms(),
+    right_ascension,
+    declination: 11.42,
+  })
+
+  model.Scene { points, site: sky.Site { latitude: 11.42, longitude: 91.22 } }
+}
+
+test "a star is followed even if its last digit changes near the zenith" {
+  decimals: Decimals = each(6, 2)
+  scene = relisted_star()
+  with_tool(() => {
+    rates = "--max-az-rate 2 --max-alt-rate 2"
+    outcome = run_command("plan {scene_arguments(scene)} {rates} --decimals {decimals}")
+    expect outcome.exit_code == 0 and printed_error(outcome.stderr) <= 0.09
+
+    waypoints = printed_waypoints(outcome.stdout)
+    expect model.keeps(Limits { max_az_rate: 2, max_alt_rate: 2 }, waypoints)
+    scene.expect_in_view(waypoints, printed_error(outcome.stderr), decimals)
+  })
+}
+
+test "that star has its own plan at 2.05 degrees a second, and none at 0.2" {
+  with_tool(() => {
+    command = "plan {scene_arguments(relisted_star())} --max-alt-rate 2"
+    expect run_command("{command} --max-az-rate 2.05").stdout.lines()[1..] == [
+      "2027-08-09T00:24:00.000Z,89.867430,88.687480",
+      "2027-08-09T00:28:45.106Z,89.985364,89.855090",
+      "2027-08-09T00:29:29.000Z,0.003025,89.974950",
+      "2027-08-09T00:30:12.894Z,-89.979314,89.795189",
+      "2027-08-09T00:35:00.000Z,-89.860552,88.619388",
+    ]
+
+    refused = run_command("{command} --max-az-rate 0.2")
+    expect refused.exit_code == 1 and refused.stdout == ""
+    expect refused.stderr.contains("--max-az-rate")
   })
 }
 
