@@ -81,6 +81,36 @@ test "no sliver of a move before a swing makes a jump too fast" {
   _ = checked_plan(jumping(star, -44_131, -0.01, 0.01), 2)
 }
 
+// What goes wrong depends on the very second of the jump, so this tries each one around the swing.
+test "a star is followed whenever its position jumps by a hundredth, and whichever way" {
+  (latitude, miss) = each((0.0, 0.0), (11.42, 0.016), (-30.0, -0.04))
+  (east, north) = (each(-0.01, 0.01), each(-0.01, 0.0, 0.01))
+  decimals = each(1, 6)
+  for ms in -50_000..50_000 by 1000 {
+    star = star_over(latitude, miss, [-320_000, ms, ms + 1000, 340_000])
+    _ = checked_plan(jumping(star, ms, east, north), 2, decimals)
+  }
+}
+
+test "a star whose position jumps once is followed from any site, however often it's listed" (
+  seed: u16,
+) {
+  var rng = random.new(Int(seed))
+  for _ in 0..10 {
+    latitude = (rng.float() - 0.5) * 178.0
+    miss = (rng.float() - 0.5).powi(3)
+    before_ms = half_degree_ms(latitude) * 11 / 10 + rng.below(600_000)
+    after_ms = half_degree_ms(latitude) * 11 / 10 + rng.below(600_000)
+    ms = rng.below(120_000) - 60_000
+    gap_ms = 100 + rng.below(2) * rng.below(10_000)
+    star = star_over(latitude, miss, [-before_ms, ms, ms + gap_ms, after_ms])
+    scene = jumping(star, ms, (rng.float() - 0.5) / 50.0, (rng.float() - 0.5) / 50.0)
+    rate = interpolation.Degrees.units(2_000_000 + rng.below(2) * rng.below(4_000_000))
+    decimals = 1 + rng.below(6)
+    _ = checked_plan(scene, rate, decimals)
+  }
+}
+
 test "the nadir is eased too" {
   _ = checked_plan(
     model.scene([-600_000, 600_000].map(ms => point(ms, meridian - 180.0, -40.0))),
