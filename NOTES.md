@@ -26,6 +26,7 @@
 - Waypoints below the horizon are sent, with a warning, unless `--min-alt` rules them out.
 - A plan that keeps the limits as it is stays as it is, even if its first azimuth is 360. Any other gets the turns that put its first azimuth nearest 180, and the lower on a tie.
 - Only the azimuth's rate is eased, and only where the target passes the zenith or the nadir. Easing takes no notice of the other limits, which are then judged on the eased plan.
+- If that easing gives no plan, it's tried once more, allowing for a jump in the listed position. Each swing is then centered by where the target is 45 seconds before and after, and very short moves are avoided even with six places.
 - A refusal judges the upright plan before any unwinding, in this order: `--max-az-rate`, `--max-alt-rate`, `--min-alt`, `--max-alt`, `--min-az`, `--max-az`. It gives the most that the plan asks of that option, and the first time that it does. For a rate, that's the start of the fastest move, and the value is rounded up.
 - If the azimuth goes past ±720° before any unwinding, a refusal gives it all the same, and adds that the option would have to be left out.
 - If any swing can't be eased, the refusal is about the plan with none eased. A track that's too fast for any mount names no option.

@@ -106,7 +106,13 @@ Without `--max-alt 180` nothing fits, so it prints no waypoint and exits with 1:
 
 That's one option in the upright plan's way, a value that's enough for it, and when that's needed. Rates are judged first, then altitude, then the azimuth before any unwinding. Another option may be in the way too. A smaller change may also do, since the value doesn't count on more easing, unwinding or flipping.
 
-With both rates at 2 or more and no other limit, any star above the horizon is followed, if its track starts and ends at least half a degree from the zenith. **These tracks are still refused,** and are never cut short:
+With both rates at 2 or more and no other limit, any star above the horizon is followed, if its track starts and ends at least half a degree from the zenith. That covers these listings:
+- The same position in every row, however many rows there are.
+- A position that changes once, by a hundredth of a degree or less in each coordinate, as when its last digit rounds the other way. The track can have up to ten rows a second, and has to last 2 seconds or more.
+
+A listing that changes more often, or by more, as a noisy one does, may be refused. Giving the star as two rows avoids that.
+
+**These tracks are still refused,** and are never cut short:
 - One whose altitude changes too fast, since only the azimuth is eased.
 - One whose azimuth is too fast even with a swing that's eased. That's most satellites that outrun the mount, and a star straight overhead for a mount that's much under 2° a second.
 - One that's too fast at the zenith, and starts or ends too near it for the whole swing.
@@ -162,7 +168,7 @@ For each pair of waypoints, the program works out a bound on the error at every 
 - That each angle is rounded to the nearest, and that `send` sends the very digits that `plan` prints. Both are tried with every number of places.
 - That a valid track is accepted, and that the commands don't refuse one that the planner can follow.
 - That gaps are shorter near the keyhole, and that stars and satellites aren't refused when there are no limits, however close they come to the zenith.
-- That easing follows every star at 2° a second. It's tried on drawn sites, starts, rates and distances from the zenith, with one, two and six places, and compared with the model.
+- That easing follows every star at 2° a second. It's tried on drawn sites, starts, rates and distances from the zenith, with one, two and six places, and compared with the model. Stars whose position changes once are tried too, with the change at each second around the swing.
 - The order in which limits are judged, the time and the words in a refusal, and that taking each refusal's advice leads to a plan.
 - That all of a run's batches share one limiter, that requests really arrive no faster than the limit, that waits are read correctly and honored, which ones count as 10 seconds, that pauses are announced, that the outcome shows before a stay, and that a run with no wait left exits at once. Scripted controllers check this, and so does a real HTTP server.
 - The timeout, trying again after a failure to connect, and not following redirects.

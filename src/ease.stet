@@ -3,6 +3,9 @@
 // Close to the zenith, even a large error in azimuth is a small one on the sky. So the mount can
 // start its swing early and end it late, at one steady rate. For a star straight overhead, half a
 // turn at 2 degrees a second strays by 0.072 degrees, and a star that misses the zenith needs less.
+//
+// A star's listed position may also jump, when its last digit changes. That can make it approach
+// the zenith twice, or put a sudden turn into a very short move.
 import ./interpolation { Decimals, Waypoint, is_rounded, waypoint_at }
 import ./mount_limits { Rate, azimuth_rate }
 import ./plan { Plan }
@@ -13,16 +16,20 @@ fn steepness(pass: Pass, time_ms: UnixMs) -> F64 {
   sky.angles_of(pass.direction_at(time_ms)).altitude.abs()
 }
 
-// When the target is nearest the zenith or the nadir, if it only approaches once in that time.
-fn closest_approach_ms(pass: Pass, from_ms: UnixMs, to_ms: UnixMs) -> UnixMs {
+// Half of the longest swing at 2 degrees a second. A star goes up to 0.19 degrees in that time, so
+// a jump of a hundredth hardly changes how near it seems to be on either side.
+const reach_past_jump_ms = 45_000
+
+// When the target is nearest the zenith or the nadir, if it only approaches once in that time. If
+// it may jump, this is when it's equally far off a while before and a while after.
+fn closest_approach_ms(pass: Pass, from_ms: UnixMs, to_ms: UnixMs, may_jump: Bool) -> UnixMs {
+  reach_ms = if may_jump { reach_past_jump_ms } else { 0 }
   var early = from_ms, late = to_ms
   while early < late {
     middle = early + (late - early) / 2
-    if steepness(pass, middle) < steepness(pass, middle + 1) {
-      early = middle + 1
-    } else {
-      late = middle
-    }
+    before = steepness(pass, max(middle - reach_ms, pass.start_ms))
+    after = steepness(pass, min(middle + 1 + reach_ms, pass.end_ms))
+    if before < after { early = middle + 1 } else { late = middle }
   }
 
   early
@@ -97,6 +104,7 @@ fn end_at(
   kept_ms: UnixMs,
   time_ms: UnixMs,
   decimals: Decimals,
+  may_jump: Bool,
 ) {
   proved require rises_from_start(pass, waypoints),
     pass.start_ms <= kept_ms <= time_ms <= pass.end_ms
@@ -106,13 +114,14 @@ fn end_at(
 
   while waypoints[waypoints.size - 1].time_ms > kept_ms { _ = waypoints.pop() }
   while waypoints[waypoints.size - 1].time_ms < time_ms {
-    waypoints.push(plan.next_waypoint(pass, waypoints[waypoints.size - 1], time_ms, decimals))
+    from = waypoints[waypoints.size - 1]
+    waypoints.push(plan.next_waypoint(pass, from, time_ms, decimals, may_jump))
   }
 }
 
 // Follows the target as `plan.choose` does, but puts a swing in place of each move that's too fast.
 // It's none if a swing would run into the one before it, or off an end of the track.
-fn propose(pass: Pass, rate: Rate, decimals: Decimals) -> List<Waypoint>? {
+fn propose(pass: Pass, rate: Rate, decimals: Decimals, may_jump: Bool) -> List<Waypoint>? {
   claim if result is some(proposed) {
     plan.spans(pass, proposed) and every waypoint in proposed { is_rounded(waypoint, decimals) }
   }
@@ -125,18 +134,19 @@ fn propose(pass: Pass, rate: Rate, decimals: Decimals) -> List<Waypoint>? {
     invariant rises_from_start(pass, waypoints) and pass.start_ms <= last_swing_end_ms
 
     from = waypoints[waypoints.size - 1]
-    to = plan.next_waypoint(pass, from, pass.end_ms, decimals)
+    to = plan.next_waypoint(pass, from, pass.end_ms, decimals, may_jump)
     if azimuth_rate(from, to) <= rate {
       waypoints.push(to)
       continue
     }
 
-    middle_ms = closest_approach_ms(pass, from.time_ms, to.time_ms)
+    middle_ms = closest_approach_ms(pass, from.time_ms, to.time_ms, may_jump)
     room_ms = min(middle_ms - last_swing_end_ms, pass.end_ms - middle_ms)
     half_ms = try half_swing_ms(pass, middle_ms, room_ms, rate, decimals)
     start_ms = middle_ms - half_ms
-    kept_ms = max(last_swing_end_ms, start_ms - plan.shortest_beside_ms(half_ms, decimals))
-    end_at(pass, edit waypoints, kept_ms, start_ms, decimals)
+    kept_ms =
+      max(last_swing_end_ms, start_ms - plan.shortest_beside_ms(half_ms, decimals, may_jump))
+    end_at(pass, edit waypoints, kept_ms, start_ms, decimals, may_jump)
 
     (middle, end) = swing_from(pass, waypoints[waypoints.size - 1], half_ms, decimals)
     waypoints.push(middle)
@@ -147,15 +157,25 @@ fn propose(pass: Pass, rate: Rate, decimals: Decimals) -> List<Waypoint>? {
   waypoints
 }
 
-// A plan whose azimuth keeps the rate, or none if the swings don't keep the target in view.
-pub fn plan_at(pass: Pass, rate: Rate, decimals: Decimals) -> Plan? {
-  claim if result is some(eased) {
-    plan.is_sound(pass, eased)
-      and plan.is_rounded_to(eased, decimals)
-      and mount_limits.is_enough(:max_az_rate, rate, eased.waypoints)
-  }
+spec fn is_eased(pass: Pass, eased: Plan, rate: Rate, decimals: Decimals) -> Bool {
+  plan.is_sound(pass, eased)
+    and plan.is_rounded_to(eased, decimals)
+    and mount_limits.is_enough(:max_az_rate, rate, eased.waypoints)
+}
 
-  waypoints = try propose(pass, rate, decimals)
+fn try_easing(pass: Pass, rate: Rate, decimals: Decimals, may_jump: Bool) -> Plan? {
+  claim if result is some(eased) { is_eased(pass, eased, rate, decimals) }
+
+  waypoints = try propose(pass, rate, decimals, may_jump)
   if mount_limits.Kind.max_az_rate.need(waypoints).value > rate { return none }
   plan.through(pass, waypoints, decimals)
+}
+
+// A plan whose azimuth keeps the rate, or none if the swings don't keep the target in view.
+pub fn plan_at(pass: Pass, rate: Rate, decimals: Decimals) -> Plan? {
+  claim if result is some(eased) { is_eased(pass, eased, rate, decimals) }
+
+  // Allowing for jumps moves the waypoints, so it's kept for tracks that would have no plan at all.
+  try_easing(pass, rate, decimals, may_jump: false)
+    else try_easing(pass, rate, decimals, may_jump: true)
 }

@@ -57,18 +57,24 @@ fn next_gap_ms(pass: Pass, from: Waypoint, until_ms: UnixMs, decimals: Decimals)
 
 // The shortest move to leave beside one of `gap_ms`. A rounded angle changes in steps, and a step
 // of a tenth in one millisecond asks for 100 degrees a second. Steps of a millionth do no such
-// harm.
-pub fn shortest_beside_ms(gap_ms: Int, decimals: Decimals) -> Int {
-  if decimals == Degrees.places { 0 } else { gap_ms / 4 }
+// harm, but a jump in the track's own position can.
+pub fn shortest_beside_ms(gap_ms: Int, decimals: Decimals, may_jump: Bool) -> Int {
+  if decimals == Degrees.places and not may_jump { 0 } else { gap_ms / 4 }
 }
 
 // The waypoint on the target that comes after `from`, and no later than `until_ms`.
-pub fn next_waypoint(pass: Pass, from: Waypoint, until_ms: UnixMs, decimals: Decimals) -> Waypoint {
+pub fn next_waypoint(
+  pass: Pass,
+  from: Waypoint,
+  until_ms: UnixMs,
+  decimals: Decimals,
+  may_jump: Bool = false,
+) -> Waypoint {
   claim from.time_ms < result.time_ms <= until_ms and is_rounded(result, decimals)
 
   left_ms = until_ms - from.time_ms
   var gap_ms = next_gap_ms(pass, from, until_ms, decimals)
-  if 0 < left_ms - gap_ms < shortest_beside_ms(gap_ms, decimals) {
+  if 0 < left_ms - gap_ms < shortest_beside_ms(gap_ms, decimals, may_jump) {
     gap_ms = next_gap_ms(pass, from, from.time_ms + left_ms / 2, decimals)
   }
 
