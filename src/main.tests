@@ -624,6 +624,27 @@ test "angles are rounded to the places that are asked for, and printed with just
   })
 }
 
+test "a first azimuth of 360 stays only in a plan that fits as it is" {
+  with_tool(() => {
+    write_file(
+      "t.csv",
+      "time,ra_deg,dec_deg\n2027-07-15T01:00:00Z,127.69,60\n2027-07-15T14:00:00Z,127.69,60\n",
+    )
+
+    command = "plan t.csv --lat 60 --lon 0 --decimals 1"
+    expect run_command(command).stdout.lines()[1] == "2027-07-15T01:00:00.000Z,360.0,30.0"
+
+    eased = run_command("{command} --max-az-rate 2").stdout.lines()
+    expect eased.size == 16 and eased[1] == "2027-07-15T01:00:00.000Z,0.0,30.0"
+    expect eased[12..] == [
+      "2027-07-15T12:57:23.216Z,89.9,89.9",
+      "2027-07-15T12:58:08.166Z,0.0,90.0",
+      "2027-07-15T12:58:53.116Z,-89.9,89.9",
+      "2027-07-15T14:00:00.000Z,-83.3,82.3",
+    ]
+  })
+}
+
 test "a plan that goes over the top has the places that are asked for too" {
   options = "--min-az 0 --max-az 360 --max-alt 180 --decimals 2"
   with_tool(() => {
