@@ -1,5 +1,6 @@
 #!/usr/bin/env python3
 """Runs the built program, $PROGRAM, against a real HTTP server and on a large track."""
+import gzip
 import json
 import math
 import os
@@ -41,8 +42,9 @@ def planned_waypoints(*options):
     ]
 
 
-def write_vega():
-    start = datetime(2027, 7, 15, 3, tzinfo=timezone.utc)
+def write_vega(years_ahead=1):
+    """The date goes by the real clock, since that decides which batches are late."""
+    start = datetime(datetime.now().year + years_ahead, 7, 15, 3, tzinfo=timezone.utc)
     write_track([(start, 279.47, 38.81), (start + timedelta(hours=3), 279.47, 38.81)])
 
 
@@ -118,6 +120,42 @@ def test_staying():
         assert time.monotonic() - arrivals[0] >= 2 and len(arrivals) == 1
 
 
+def test_unreadable_wait_and_late_batch():
+    """Last year's track, and a 429 whose Transfer-Encoding hides its headers from the client."""
+    arrivals = []
+
+    class Controller(QuietHandler):
+        protocol_version = "HTTP/1.1"
+
+        def do_POST(self):
+            self.rfile.read(int(self.headers["content-length"]))
+            arrivals.append(time.monotonic())
+            if len(arrivals) == 1:
+                self.send_response(429)
+                self.send_header("Retry-After", "5")
+                self.send_header("Transfer-Encoding", "gzip, chunked")
+                self.end_headers()
+                body = gzip.compress(b"busy")
+                self.wfile.write(b"%x\r\n%s\r\n0\r\n\r\n" % (len(body), body))
+            else:
+                self.send_response(200)
+                self.send_header("Content-Length", "0")
+                self.end_headers()
+            self.close_connection = True
+
+    write_vega(years_ahead=-1)
+    limits = ["--batch-size", "100", "--requests", "10", "--per", "1s"]
+    with serving(Controller):
+        done = run("send", "track.csv", *SITE, "--mount", os.environ["URL"], *limits)
+
+    assert len(arrivals) == 2 and arrivals[1] - arrivals[0] >= 10
+    assert done.stderr.splitlines() == [
+        "keyhole: couldn't read the wait in the controller's answer, so counting it as 10s",
+        "keyhole: the controller is busy, so waiting 10s",
+        "keyhole: batch 1 of 1 was late, so the mount may be off the target",
+    ]
+
+
 def test_tenths():
     """A controller that answers 400 to anything longer than tenths."""
     accepted = []
@@ -169,6 +207,7 @@ def test_long_track_with_limits(*options):
 test_command_line()
 test_streaming()
 test_staying()
+test_unreadable_wait_and_late_batch()
 test_tenths()
 test_large_track()
 test_long_track_with_limits()
