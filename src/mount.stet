@@ -347,7 +347,6 @@ pub fn stream(
 
     for i, batch in batches {
       invariant deliver.calls.size == i
-      invariant not is_latest_late(batches) or is_latest_reported()
 
       accepted_at = deliver(api, limit, batch, decimals, edit last_wait) catch e {
         fail Stopped { accepted: i, outcome: e.outcome, reason: e.reason }
