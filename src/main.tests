@@ -1103,7 +1103,14 @@ test "whatever the answers, each wait and a long spacing get one line as they be
       if tool.exit_code() is not none or tool.stderr().contains("staying") { break }
 
       said = tool.stderr().size
-      expect becomes_true(20s, () => Peers.request_times.size > i)
+
+      // Requests can be a third of a second apart, and `becomes_true` may look less often than
+      // that.
+      while Peers.request_times.size <= i {
+        expect tool.exit_code() is none
+        scenarios.wait(200ms)
+      }
+
       scenarios.wait(20ms)
       expect Peers.request_times.size == i + 1
       lines = tool.stderr()[said..]
