@@ -2,6 +2,7 @@
 
 ## Open questions
 - **Is a batch accepted when its 2xx begins, or when that answer ends?** It's taken to be when the answer ends, or the request times out, since the HTTP client doesn't tell when the final status came. So a controller that answers in time but holds back its body can have a batch called late that it took up to 10 seconds earlier. No late batch is missed.
+- **Should a track of under 2 seconds be followed if its position jumps?** It may be refused, and README.md says so. Half a degree from the zenith, a hundredth turns the azimuth by over a degree, and the first and last waypoints have to be on the track.
 
 ## Rules that must always hold
 1. Between waypoints, my telescope never points more than a tenth of a degree from the target, measured on the sky, however the plan was rounded, or fitted to my mount.

@@ -110,7 +110,7 @@ With both rates at 2 or more and no other limit, any star above the horizon is f
 - The same position in every row, however many rows there are.
 - A position that changes once, by a hundredth of a degree or less in each coordinate, as when its last digit rounds the other way. The track can have up to ten rows a second, and has to last 2 seconds or more.
 
-A listing that changes more often, or by more, as a noisy one does, may be refused. Giving the star as two rows avoids that.
+A listing that changes more often, or by more, as a noisy one does, may be refused. Giving the star as two rows with one position avoids that.
 
 **These tracks are still refused,** and are never cut short:
 - One whose altitude changes too fast, since only the azimuth is eased.
