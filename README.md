@@ -27,7 +27,7 @@ Both report what to expect, `plan` on standard error:
 
 It should move each axis at a steady rate from one waypoint to the next. Times count from 1970 in UTC. Azimuth runs from north through east, and carries on past 360 or below 0 instead of jumping. Any 2xx accepts a batch, unless the controller is seen to stop reading before the batch's end. A 429, or a 503 with a `Retry-After` that can be read, puts it off, and it's sent again after the wait. `Retry-After` may give seconds, a date or a list of them, and a date goes by the controller's own clock if the answer has a `Date`.
 
-**A batch is late** if it's accepted, by this machine's clock, after the mount should have set off for its first waypoint. That's the time of the waypoint before, or the track's start for batch 1. It's sent all the same, and the exit code doesn't change, but `send` says so on standard error as each is accepted:
+**A batch is late** if it's accepted, by this machine's clock, after the mount should have set off for its first waypoint. That's the time of the waypoint before, or the track's start for batch 1. A batch counts as accepted when its answer ends, or when the request times out if a 2xx's body never does. A late batch is sent all the same, and the exit code doesn't change, but `send` says so on standard error as each is accepted:
 
     keyhole: batch 6 of 12 was late, so the mount may be off the target
 
@@ -38,7 +38,7 @@ It should move each axis at a steady rate from one waypoint to the next. Times c
 
 **A wait that can't be read counts as 10 seconds,** and a line on standard error says that `send` "couldn't read the wait". That's so for:
 - Any answer that has a `Retry-After` with no value in it that can be read, such as `3s`, or a date that ends in `+0000` and not `GMT`.
-- A 429 or 503 in which no header at all can be read. None can if they break off, give an invalid length, are over 256 KB or 1,024 in number, or have a `Transfer-Encoding` other than a single `chunked`.
+- A 429 or 503 that has no headers, or none that can be read. None can if they break off, give an invalid length, are over 256 KB or 1,024 in number, or have a `Transfer-Encoding` other than a single `chunked`.
 
 Such a 429 still waits at least one `--per`. Such a 503 stops the run, and `send` then stays.
 
@@ -110,7 +110,7 @@ With both rates at 2 or more and no other limit, any star above the horizon is f
 - The same position in every row, however many rows there are.
 - A position that changes once, by a hundredth of a degree or less in each coordinate, as when its last digit rounds the other way. The track can have up to ten rows a second, and has to last 2 seconds or more.
 
-A listing that changes more often, or by more, as a noisy one does, may be refused. Giving the star as two rows with one position avoids that.
+A listing that changes more often, or by more, as a noisy one does, may be refused. So may a track of under 2 seconds whose position jumps. Giving the star as two rows with one position avoids both.
 
 **These tracks are still refused,** and are never cut short:
 - One whose altitude changes too fast, since only the azimuth is eased.
@@ -121,8 +121,9 @@ A listing that changes more often, or by more, as a noisy one does, may be refus
 - One that's too fast for any mount, even at a waypoint every millisecond, once its angles are rounded. Its message names no option.
 
 ## Limits
+- **Precession, parallax and refraction aren't applied.** Refraction alone is over a tenth of a degree below about 9° of altitude.
 - **The tenth of a degree is on the sky, not on each axis.** Near the zenith the azimuth axis alone can be much further off while the target stays in view: 21° in the example above.
-- **The reported error is the interpolation error alone.** The Earth's true turn can add up to 0.009°, which still leaves the mount within a tenth of a degree.
+- **The reported error is the interpolation error alone.** The program uses mean sidereal time and takes UTC for UT1, so the Earth's true turn can add up to 0.009°, which still leaves the mount within a tenth of a degree.
 - **Don't follow a fast target across a leap second.** It's left out of the time between rows, so a satellite that moves a degree a second can be a degree off, with no warning.
 - **Run only one `send` at a time for each controller.** Runs don't share the limit or the waits, and nothing is saved between them.
 - **A wait that can't be read may be cut short.** It counts as 10 seconds even if the controller meant more. An answer with no readable header names no wait at all, unless it's a 429 or a 503.
