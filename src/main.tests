@@ -139,6 +139,36 @@ test "a plan is printed exactly, with a leap second as the second after it" {
   })
 }
 
+test "a track's columns can come in any order among others, with CR LF and offsets from UTC" {
+  rows = [
+    "dec_deg,name,time,ra_deg",
+    "-52.71,Canopus,2027-01-20T22:00:00+11:00,96.14",
+    "-52.71,Canopus,2027-01-20T11:05:00Z,96.14",
+  ]
+  with_tool(() => {
+    write_file("t.csv", "{rows.join("\r\n")}\r\n")
+    outcome = run_command("plan t.csv --lat -33.86 --lon 151.21")
+    expect outcome.exit_code == 0 and outcome.stderr.starts_with("Waypoints: 2\n")
+    expect outcome.stdout.lines()[1..] == [
+      "2027-01-20T11:00:00.000Z,148.548247,66.210247",
+      "2027-01-20T11:05:00.000Z,149.904441,66.742886",
+    ]
+  })
+}
+
+test "a target below the horizon is planned, with a warning" {
+  rows = "2027-07-15T15:00:00Z,279.47,38.81\n2027-07-15T15:10:00Z,279.47,38.81\n"
+  with_tool(() => {
+    outcome = run_command("plan {from_washington(rows)}")
+    expect outcome.exit_code == 0
+    expect outcome.stderr.ends_with("Warning: 2 waypoints are below the horizon\n")
+    expect outcome.stdout.lines()[1..] == [
+      "2027-07-15T15:00:00.000Z,345.591772,-10.477857",
+      "2027-07-15T15:10:00.000Z,347.525426,-10.931254",
+    ]
+  })
+}
+
 test "a target that can't be followed is refused" {
   with_tool(() => {
     expect run_command("plan too-fast.csv --lat 40 --lon 0") == CommandResult {
@@ -155,6 +185,7 @@ test "a track that can't be used is refused, with the reason" {
     ("2027-01-07T00:00:00.0001Z,1,1", "line 2: the time isn't a whole number of milliseconds"),
     ("2027-01-07T00:00:01Z,1,1\n2027-01-07T00:00:00Z,1,1", "00:00:00.000Z isn't later"),
     ("2027-01-07T00:00:00Z,0,90\n2027-01-07T00:00:01Z,0,-90", "00:00:01.000Z is opposite"),
+    ("2027-07-15T03:00:00Z,10,20\n2027-07-15T04:00:00Z,190,-20", "04:00:00.000Z is opposite"),
   )
   with_tool(() => {
     write_file("bad.csv", "time,ra_deg,dec_deg\n{rows}")
@@ -221,6 +252,15 @@ test "a plan that's a millionth past a limit is refused, with what it needs and 
   })
 }
 
+test "an azimuth that no limit could allow is refused, with the advice to leave the option out" {
+  rows = "2027-07-15T03:00:00Z,279.47,38.81\n2027-07-18T03:00:00Z,279.47,38.81\n"
+  with_tool(() => {
+    outcome = run_command("plan {from_washington(rows)} --min-az -270 --max-az 720")
+    expect outcome.exit_code == 1 and outcome.stdout == ""
+    expect outcome.stderr.ends_with("so that option would have to be left out\n")
+  })
+}
+
 test "the cables are unwound by whole turns, and the summary stays the same" {
   (rows, limits, first, last) = each(
     (
@@ -281,7 +321,19 @@ test "the example with limits in README.md prints what it says" {
   limits = "--max-az-rate 2 --max-alt-rate 2 --min-az 0 --max-az 360"
   command = "plan vega.csv --lat 38.8 --lon -77.07 {limits}"
   with_tool(() => {
-    expect run_command("{command} --max-alt 180").stderr
+    flipped = run_command("{command} --max-alt 180")
+    expect flipped.exit_code == 0
+      and flipped.stdout.lines()[1..] == [
+        "2027-07-15T03:00:00.000Z,264.040367,104.619476",
+        "2027-07-15T04:12:38.144Z,268.559702,90.455823",
+        "2027-07-15T04:14:15.183Z,265.851319,90.140121",
+        "2027-07-15T04:14:58.109Z,180.000035,90.010000",
+        "2027-07-15T04:15:41.035Z,94.148752,90.140119",
+        "2027-07-15T04:42:02.091Z,92.235764,95.286323",
+        "2027-07-15T06:00:00.000Z,98.366428,110.446606",
+      ]
+
+    expect flipped.stderr
       == "Waypoints: 7\nWorst expected error: 0.089973 degrees\nFastest azimuth rate: 2.000 degrees a second\n{over_the_top}"
     expect run_command(command) == CommandResult {
       exit_code: 1,
@@ -316,9 +368,19 @@ test "a star is followed even if its last digit changes near the zenith" {
   })
 }
 
-test "that star has its own plan at 2.05 degrees a second, and none at 0.2" {
+test "that star has one plan at 2 degrees a second, another at 2.05, and none at 0.2" {
   with_tool(() => {
     command = "plan {scene_arguments(relisted_star())} --max-alt-rate 2"
+    second_try = run_command("{command} --max-az-rate 2")
+    expect second_try.stderr.contains("0.069800")
+      and second_try.stdout.lines()[1..] == [
+        "2027-08-09T00:24:00.000Z,89.867430,88.687480",
+        "2027-08-09T00:28:36.696Z,89.981886,89.820648",
+        "2027-08-09T00:29:21.687Z,0.000000,89.995098",
+        "2027-08-09T00:30:06.678Z,-89.981885,89.820645",
+        "2027-08-09T00:35:00.000Z,-89.860552,88.619388",
+      ]
+
     expect run_command("{command} --max-az-rate 2.05").stdout.lines()[1..] == [
       "2027-08-09T00:24:00.000Z,89.867430,88.687480",
       "2027-08-09T00:28:45.106Z,89.985364,89.855090",
@@ -669,6 +731,24 @@ test "the example with tenths in README.md prints what it says" {
       "2027-07-15T04:21:08.096Z,265.3,88.8",
       "2027-07-15T04:45:50.848Z,271.4,84.0",
       "2027-07-15T06:00:00.000Z,278.0,69.6",
+    ]
+  })
+}
+
+test "six places keep a short last move, and fewer avoid it" {
+  rows = "2027-07-15T03:00:00Z,279.47,38.81\n2027-07-15T04:00:30Z,279.47,38.81\n"
+  with_tool(() => {
+    command = "plan {from_washington(rows)}"
+    expect run_command(command).stdout.lines()[1..] == [
+      "2027-07-15T03:00:00.000Z,84.498311,75.392507",
+      "2027-07-15T04:00:06.049Z,91.000371,87.096103",
+      "2027-07-15T04:00:30.000Z,91.091638,87.173947",
+    ]
+
+    expect run_command("{command} --decimals 1").stdout.lines()[1..] == [
+      "2027-07-15T03:00:00.000Z,84.5,75.4",
+      "2027-07-15T03:30:15.000Z,87.2,81.3",
+      "2027-07-15T04:00:30.000Z,91.1,87.2",
     ]
   })
 }
@@ -1069,6 +1149,30 @@ test "a wait that comes with an acceptance is announced as it begins"
     expect becomes_true(500ms, () => tool.stderr() == wait_line(30s))
     expect tool.wait_for_exit(31s) == 0 and tool.stderr() == wait_line(30s)
     expect Peers.request_times[1] - Peers.request_times[0] >= 30s
+  })
+}
+
+test "each answer's lines come in order, and only the last one's wait is a stay"
+    with Peers = ScriptedMount {} {
+  Peers.script = [
+    answer_with_wait(200, "soon"),
+    answer_with_wait(429, "0"),
+    answer_with_wait(503, "2"),
+    answer_with_wait(200, "3"),
+  ]
+  with_tool(() => {
+    set_clock("2027-07-16T00:00:00Z")
+    outcome = run_command(send_vega(batch_size: 4))
+    expect outcome.exit_code == 0
+      and outcome.stderr.lines() == [
+        "keyhole: couldn't read the wait in the controller's answer, so counting it as 10s",
+        "keyhole: batch 1 of 2 was late, so the mount may be off the target",
+        "keyhole: the controller asked for a wait, so waiting 10s",
+        "keyhole: the controller is busy, so waiting 0s",
+        "keyhole: the controller is busy, so waiting 2s",
+        "keyhole: batch 2 of 2 was late, so the mount may be off the target",
+        "keyhole: the controller asked for a wait, so staying for 3s",
+      ]
   })
 }
 
