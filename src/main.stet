@@ -15,12 +15,13 @@ import ./mount
 import ./mount_limits { Limits }
 import ./plan { Plan }
 import ./report
+import ./requests
 import ./sky
 import ./track
 
 // There's one way to the controller, so the claims along it cover every request.
-claim never uses network except [mount.post]
-claim never uses mount.post except [mount.deliver]
+claim never uses network except [requests.post]
+claim never uses requests.post except [mount.deliver]
 claim never uses mount.deliver except [mount.stream]
 claim never uses mount.stream except [send_plan]
 

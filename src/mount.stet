@@ -1,10 +1,9 @@
 // The mount controller's HTTP interface.
-import json { Json, RawJson }
 import rate_limit
-import time
 import web
-import ./interpolation { Decimals, Degrees, Waypoint, angle_text }
-import ./track { UnixMs }
+import ./interpolation { Decimals, Waypoint }
+import ./requests { post }
+import ./retry_after
 
 pub type RequestCount = Int where it >= 1, "must be at least 1"
 pub type Period = Duration where 0s < it <= 8760h, "must be over 0 and at most a year"
@@ -22,56 +21,6 @@ fn Limit.spacing(self) -> Period {
 
 locked port Turns = rate_limit.Limiter
 
-// The angles are JSON numbers that are already written out, so that they keep their trailing zeros.
-data SentWaypoint { time_ms: UnixMs, azimuth_deg: RawJson, altitude_deg: RawJson }
-data Body { waypoints: List<SentWaypoint> }
-Body is Json
-
-fn json_number(angle: Degrees, decimals: Decimals) -> RawJson {
-  RawJson.read_json(angle_text(angle, decimals)) else panic("an angle's text is a number")
-}
-
-fn body_of(batch: [Waypoint], decimals: Decimals) -> Body {
-  claim result.waypoints.size == batch.size and every i, sent in result.waypoints {
-    sent.time_ms == batch[i].time_ms
-      and identical(sent.azimuth_deg, json_number(batch[i].azimuth_deg, decimals))
-      and identical(sent.altitude_deg, json_number(batch[i].altitude_deg, decimals))
-  }
-
-  Body {
-    waypoints: batch.map(waypoint => SentWaypoint {
-      time_ms: waypoint.time_ms,
-      azimuth_deg: json_number(waypoint.azimuth_deg, decimals),
-      altitude_deg: json_number(waypoint.altitude_deg, decimals),
-    }),
-  }
-}
-
-// With `status_only` the client never repeats a request by itself, which would bypass the limit.
-// `truncate_body` makes it wait for slow headers, which may hold a Retry-After.
-fn post(api: web.Client, batch: [Waypoint], decimals: Decimals) -> web.SendResult {
-  claim web.Http.send.calls.size <= 1
-  claim last web.Client.send returned answer and identical(answer, result)
-
-  // What's posted is the whole batch, and nothing else.
-  claim before web.Client.send(_, _, request) {
-    request.method == "POST"
-      and request.body is :json(sent)
-      and sent == json.encode(body_of(batch, decimals))
-  }
-
-  body = json.encode(body_of(batch, decimals))
-  request = web.Request {
-    method: "POST",
-    body: :json(body),
-    status_only: true,
-    truncate_body: true,
-    max_body: 200,
-  }
-
-  api.send("/waypoints", request)
-}
-
 // Whether the controller has the batch that the stream stopped at.
 pub type Outcome = not_taken | unknown
 
@@ -84,47 +33,6 @@ fn describe(sent: web.SendResult) -> Text {
   :response(response) = sent else return sent.describe()
   answer = "the controller answered {response.status} {response.lossy_text()}".trim()
   if response.upload_incomplete { "{answer}, and didn't read the whole batch" } else { answer }
-}
-
-// Splits a header at its commas, apart from those that are inside a date.
-fn split_list(list: [u8], now: Moment) -> List<List<u8>> {
-  var values = List<List<u8>>()
-  for part in list.split(',') {
-    if edit values.last() is some(previous) {
-      joined = concat([previous, ",", part.trim_end()])
-      if time.parse_http(joined, now) is not none {
-        previous = joined
-        continue
-      }
-    }
-
-    values.push(copy part.trim())
-  }
-
-  values
-}
-
-// A proxy may join the headers that share a name into one list. They're read as bytes, since
-// `Headers.all` would drop a whole list for one value that isn't UTF-8.
-fn header_values(response: web.Response, name: Str, now: Moment) -> List<List<u8>> {
-  response.headers.raw().flat_map(((header, list)) => {
-    if header.equals_no_case_ascii(name) { split_list(list, now) } else { [] }
-  })
-}
-
-// When the controller answered, by its own clock, or by ours if it doesn't say. Of several dates,
-// the earliest gives the longest wait.
-fn answered_at(response: web.Response, now: Moment) -> Moment {
-  dates = header_values(response, "date", now).filter_map(date => time.parse_http(date, now))
-  dates.min() else now
-}
-
-// The longest wait that can be read in an answer.
-fn named_wait(response: web.Response) -> Duration? {
-  now = answered_at(response, Clock.now())
-  header_values(response, "retry-after", now)
-    .filter_map(value => time.parse_retry_after(value, now, limit: forever))
-    .max()
 }
 
 // The client gives no headers at all if they break off, are too many or too large, or have a length
@@ -150,11 +58,12 @@ fn requested_wait(sent: web.SendResult, limit: Limit) -> Wait? {
 
   // Only a value that was read can make a Retry-After count for less than 10 seconds.
   claim if sent is :response(answer) and answer.headers.has("retry-after") {
-    result is some(wait) and (wait.length >= 10s or named_wait returned some(wait.length))
+    result is some(wait)
+      and (wait.length >= 10s or retry_after.named_wait returned some(wait.length))
   }
 
   :response(response) = sent else return none
-  if named_wait(response) is some(length) { return Wait { length, is_guessed: false } }
+  if retry_after.named_wait(response) is some(length) { return Wait { length, is_guessed: false } }
 
   // If there were too many requests, a whole period clears the controller's count.
   period = if response.status == 429 { limit.per } else { 0s }

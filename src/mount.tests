@@ -1,7 +1,9 @@
 // These tests play the controller byte by byte, on a simulated network and clock.
 import client
 import fake_net
+import json { Json }
 import test_peers { Step, response_steps, with_peers }
+import time
 
 with fake_net, Http = client.new_pool(quiet: true)
 
@@ -15,10 +17,13 @@ fn numbered_batches(count: Int) -> List<List<Waypoint>> {
   List.filled_by(count, i => [Waypoint { time_ms: i, azimuth_deg: -1.5, altitude_deg: 89.000_001 }])
 }
 
+data Numbered { time_ms: Int }
+Numbered is Json
+
 fn Session.batch_numbers(self) -> List<Int> {
   @arrivals.map(arrival => {
     (_, some(body)) = arrival.message.cut_text("\r\n\r\n") else panic("there's no body")
-    Int(json.decode<Body>(body).waypoints[0].time_ms)
+    json.parse(body).at("waypoints").decode<List<Numbered>>()[0].time_ms
   })
 }
 
