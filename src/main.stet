@@ -8,6 +8,7 @@ import rate_limit
 import settings
 import system
 import web
+import ./answers
 import ./batches
 import ./fit
 import ./interpolation { Decimals }
@@ -209,7 +210,7 @@ fn main() -> u8 {
   }
 
   // No wait outlasts the run. Each is slept through, unless the limiter has given a turn since.
-  claim after mount.requested_wait(_, _) returned some(wait) {
+  claim after answers.requested_wait(_, _) returned some(wait) {
     wait.length <= 0s or rate_limit.wait_for_turn returned _ or Timer.sleep(wait.length) called
   }
 

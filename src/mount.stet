@@ -1,9 +1,9 @@
 // The mount controller's HTTP interface.
 import rate_limit
 import web
+import ./answers { Outcome, Wait, requested_wait }
 import ./interpolation { Decimals, Waypoint }
 import ./requests { post }
-import ./retry_after
 
 pub type RequestCount = Int where it >= 1, "must be at least 1"
 pub type Period = Duration where 0s < it <= 8760h, "must be over 0 and at most a year"
@@ -21,74 +21,18 @@ fn Limit.spacing(self) -> Period {
 
 locked port Turns = rate_limit.Limiter
 
-// Whether the controller has the batch that the stream stopped at.
-pub type Outcome = not_taken | unknown
-
 // The stream stopped after the controller had accepted this many batches.
 pub data Stopped { accepted: Int, outcome: Outcome, reason: Text }
 
 data Undelivered { outcome: Outcome, reason: Text }
 
-fn describe(sent: web.SendResult) -> Text {
-  :response(response) = sent else return sent.describe()
-  answer = "the controller answered {response.status} {response.lossy_text()}".trim()
-  if response.upload_incomplete { "{answer}, and didn't read the whole batch" } else { answer }
-}
-
-// The client gives no headers at all if they break off, are too many or too large, or have a length
-// or a Transfer-Encoding that it can't use. Only a status that usually has a wait then suggests
-// one.
-fn may_have_asked_for_wait(response: web.Response) -> Bool {
-  response.headers.has("retry-after")
-    or (response.status is 429 | 503 and response.headers.raw().is_empty())
-}
-
-// What an answer counts as asking for, if its wait can't be read.
-const guessed_wait = 10s
-
-data Wait { length: Duration, is_guessed: Bool }
-
-// The wait that the controller asked for, with a batch that it accepted or one that it didn't.
-fn requested_wait(sent: web.SendResult, limit: Limit) -> Wait? {
-  // A wait that's known to be asked for is never treated as none.
-  claim if sent is :response(answer)
-      and (answer.status == 429 or answer.headers.has("retry-after")) {
-    result is not none
-  }
-
-  // Only a value that was read can make a Retry-After count for less than 10 seconds.
-  claim if sent is :response(answer) and answer.headers.has("retry-after") {
-    result is some(wait)
-      and (wait.length >= 10s or retry_after.named_wait returned some(wait.length))
-  }
-
-  :response(response) = sent else return none
-  if retry_after.named_wait(response) is some(length) { return Wait { length, is_guessed: false } }
-
-  // If there were too many requests, a whole period clears the controller's count.
-  period = if response.status == 429 { limit.per } else { 0s }
-  if may_have_asked_for_wait(response) {
-    return Wait { length: max(guessed_wait, period), is_guessed: true }
-  }
-
-  if response.status == 429 { Wait { length: period, is_guessed: false } } else { none }
-}
-
-// Whether the batch is to be sent again after the wait.
-fn puts_off(sent: web.SendResult, wait: Wait) -> Bool {
-  sent.status() == 429 or (sent.status() == 503 and not wait.is_guessed)
-}
-
-// How long to wait after each failure to connect in a row, before giving up.
-const reconnect_waits = [1s, 2s, 4s, 8s]
-
 // After each request so far, the limiter was paused for the spacing and for any wait that was asked
 // for.
 spec fn is_held_back(limit: Limit) -> Bool {
   after post(_, _, _) returned sent {
-    Turns.pause(limit.spacing()) called and any requested_wait(answer, its_limit) returned wait {
+    Turns.pause(limit.spacing()) called and any requested_wait(answer, per) returned wait {
       identical(answer, sent)
-        and its_limit == limit
+        and per == limit.per
         and if wait is some(asked) { Turns.pause(asked.length) called }
     }
   }
@@ -155,7 +99,7 @@ fn deliver(
 
     // The controller counts a request when it arrives, which may be as late as its answer.
     Turns.pause(limit.spacing())
-    wait = requested_wait(sent, limit)
+    wait = requested_wait(sent, limit.per)
     if wait is some(asked) { Turns.pause(asked.length) }
     last_wait = wait?.length else 0s
     if wait is some(Wait { is_guessed: true, .. }) {
@@ -164,25 +108,18 @@ fn deliver(
       )
     }
 
-    if sent is :response(response) and response.ok() and not response.upload_incomplete {
-      return ended_at
-    }
-
-    if not sent.shows_not_done() {
-      fail Undelivered { outcome: :unknown, reason: describe(sent) }
-    }
-
-    if wait is some(asked) and puts_off(sent, asked) {
-      failed_connections = 0
-      Log.line("keyhole: the controller is busy, so waiting {asked.length}")
-    } else if sent is :not_sent(cause)
-        and not cause.is_lasting()
-        and reconnect_waits.get(failed_connections) is some(duration) {
-      failed_connections += 1
-      Turns.pause(duration)
-      Log.line("keyhole: {cause.reason()}, so trying again in {duration}")
-    } else {
-      fail Undelivered { outcome: :not_taken, reason: describe(sent) }
+    match answers.next_step(sent, wait, failed_connections) {
+      :go_on => return ended_at
+      :stop(outcome) => fail Undelivered { outcome, reason: answers.describe(sent) }
+      :send_again(asked) => {
+        failed_connections = 0
+        Log.line("keyhole: the controller is busy, so waiting {asked.length}")
+      }
+      :reconnect(cause, delay) => {
+        failed_connections += 1
+        Turns.pause(delay)
+        Log.line("keyhole: {cause.reason()}, so trying again in {delay}")
+      }
     }
   }
 }

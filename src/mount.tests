@@ -284,11 +284,6 @@ test "a wait of nothing doesn't lift the limit, even if the request was slow to 
   expect session.stopped is none and session.gap_ms(1) >= 500
 }
 
-test "a wait too long to count isn't taken for none" {
-  answer = web.reply(429, headers: [("retry-after", "9".repeat(30))])
-  expect requested_wait(answer, two_a_second) is some(wait) and wait.length >= 87_600h
-}
-
 test "only a 429, or a 503 with a usable wait, puts a batch off" {
   session = play(1, [each(asks_to_wait(503, "soon"), asks_to_wait(507, "1"))])
   expect session.batch_numbers() == [0]
