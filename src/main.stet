@@ -65,6 +65,14 @@ table exit_code(failure: Failure) -> u8 {
   :perhaps_taken(_) => 4
 }
 
+fn report_failure(failure: Failure) -> u8 {
+  message = match failure {
+    :cannot_follow(text) | :bad_input(text) | :not_taken(text) | :perhaps_taken(text) => text
+  }
+
+  io.report(exit_code(failure), "keyhole: {system.unquoted_line(message)}")
+}
+
 fn read_plan(file: Path, site: sky.Site, limits: Limits, decimals: Decimals) -> Plan {
   // The plan is the one for the file's track, this site and these options, with nothing changed.
   claim if succeeds {
@@ -102,9 +110,10 @@ fn failure_of(stopped: mount.Stopped, batch_count: Int) -> Failure {
   }
 }
 
-fn send_plan(chosen: Plan, controller: Controller, address: web.Site, edit last_wait: Duration) {
+// Returns the exit code. It reports a failure itself, so that the news comes before any stay.
+fn send_plan(chosen: Plan, controller: Controller, address: web.Site) -> u8 {
   // The whole plan is streamed, in batches that fit and under the controller's own limit.
-  claim before mount.stream(_, limit, sent, decimals, _) {
+  claim before mount.stream(_, limit, sent, decimals) {
     sent.flat_map(batch => batch) == chosen.waypoints
       and decimals == chosen.decimals
       and sent.all(batch => batch.size <= controller.batch_size)
@@ -112,18 +121,27 @@ fn send_plan(chosen: Plan, controller: Controller, address: web.Site, edit last_
       and limit.per == controller.per
   }
 
-  claim if succeeds { mount.stream returned _ }
+  // How the stream ended decides the exit code, whatever the stay.
+  claim last mount.stream returned ending
+    and result == match ending.stopped?.outcome {
+      none => 0
+      some(:not_taken) => 3
+      some(:unknown) => 4
+    }
 
   Console.print(report.summary(chosen))
   limit = mount.Limit { requests: controller.requests, per: controller.per }
   parts = batches.split(chosen.waypoints, controller.batch_size)
 
   // The stream reports its own failures, so the client needn't log them too.
-  with Http = client.new_pool(quiet: true) {
-    mount.stream(address, limit, parts, chosen.decimals, edit last_wait) catch stopped {
-      fail failure_of(stopped, parts.size)
-    }
+  ending = with Http = client.new_pool(quiet: true) {
+    mount.stream(address, limit, parts, chosen.decimals)
   }
+
+  var code: u8 = 0
+  if ending.stopped is some(stopped) { code = report_failure(failure_of(stopped, parts.size)) }
+  mount.stay_for(ending.wait)
+  code
 }
 
 fn controller_address(controller: Controller) -> web.Site {
@@ -148,9 +166,9 @@ spec fn is_plan_for(options: Options, chosen: Plan) -> Bool {
   }
 }
 
-fn run(options: Options, edit last_wait: Duration) {
+fn run(options: Options) -> u8 {
   claim before print_plan(chosen) { is_plan_for(options, chosen) }
-  claim before send_plan(chosen, controller, _, _) {
+  claim before send_plan(chosen, controller, _) {
     is_plan_for(options, chosen)
       and options.command is :send(_, given)
       and identical(controller, given)
@@ -158,44 +176,36 @@ fn run(options: Options, edit last_wait: Duration) {
 
   // Nothing that's printed or sent goes past a limit that the observer gave.
   claim before print_plan(chosen) { mount_limits.keeps(options.limits, chosen.waypoints) }
-  claim before send_plan(chosen, _, _, _) { mount_limits.keeps(options.limits, chosen.waypoints) }
+  claim before send_plan(chosen, _, _) { mount_limits.keeps(options.limits, chosen.waypoints) }
 
   // Every angle that's printed or sent has just the decimal places that the observer asked for.
   claim before print_plan(chosen) { plan.is_rounded_to(chosen, options.decimals) }
-  claim before send_plan(chosen, _, _, _) { plan.is_rounded_to(chosen, options.decimals) }
+  claim before send_plan(chosen, _, _) { plan.is_rounded_to(chosen, options.decimals) }
 
   claim if succeeds {
-    if options.command is :plan(_) { print_plan called } else { mount.stream returned _ }
+    if options.command is :plan(_) {
+      print_plan called and result == 0
+    } else {
+      send_plan returned result
+    }
   }
 
   site = sky.Site { latitude: options.latitude, longitude: options.longitude }
   match options.command {
-    :plan(file) => print_plan(read_plan(file.path(), site, options.limits, options.decimals))
+    :plan(file) => {
+      print_plan(read_plan(file.path(), site, options.limits, options.decimals))
+      0
+    }
     :send(file, controller) => {
       address = controller_address(controller)
       chosen = read_plan(file.path(), site, options.limits, options.decimals)
-      send_plan(chosen, controller, address, edit last_wait)
+      send_plan(chosen, controller, address)
     }
   }
 }
 
-fn report_failure(failure: Failure) -> u8 {
-  message = match failure {
-    :cannot_follow(text) | :bad_input(text) | :not_taken(text) | :perhaps_taken(text) => text
-  }
-
-  io.report(exit_code(failure), "keyhole: {system.unquoted_line(message)}")
-}
-
-// Nothing is saved between runs, so only staying keeps the next one from calling during this wait.
-fn stay_for(wait: Duration) {
-  if wait <= 0s { return }
-  Log.line("keyhole: the controller asked for a wait, so staying for {wait}")
-  _ = Timer.sleep(wait)
-}
-
 fn main() -> u8 {
-  claim before run(options, _) {
+  claim before run(options) {
     any cli.read<Options>(_, _, _, _, _) returned given { identical(options, given) }
   }
 
@@ -203,10 +213,10 @@ fn main() -> u8 {
   claim mount.stream.calls.size <= 1
 
   // What the exit code says about the controller is true. Without a run, 0 is for --help.
-  claim if result == 0 { run returned _ or cli.report returned 0 }
+  claim if result == 0 { run returned 0 or cli.report returned 0 }
   claim if result == 1 or result == 2 { mount.stream never called }
   claim if result == 3 {
-    any mount.stream(_, _, _, _, _) failed stopped { stopped.outcome is :not_taken }
+    any mount.stream(_, _, _, _) returned ending { ending.stopped?.outcome == :not_taken }
   }
 
   // No wait outlasts the run. Each is slept through, unless the limiter has given a turn since.
@@ -215,14 +225,14 @@ fn main() -> u8 {
   }
 
   // Staying comes after every request and after the news, and the run alone decides the exit code.
-  claim before mount.stream(_, _, _, _, _) { stay_for never called }
-  claim before stay_for(_) { run returned _ or io.report returned _ }
-  claim if run returned _ { result == 0 }
-  claim every run(_, _) failed failure { result == exit_code(failure) }
+  claim before mount.stream(_, _, _, _) { mount.stay_for never called }
+  claim before mount.stay_for(_) {
+    last mount.stream returned ending and (ending.stopped is none or io.report returned _)
+  }
+
+  claim every run(_) returned code { result == code }
+  claim every run(_) failed failure { result == exit_code(failure) }
 
   options = cli.read<Options>("keyhole", reject_repeats: true) catch e { return cli.report(e) }
-  var last_wait = 0s, code: u8 = 0
-  run(options, edit last_wait) catch failure { code = report_failure(failure) }
-  stay_for(last_wait)
-  code
+  run(options) catch failure { report_failure(failure) }
 }

@@ -3,6 +3,7 @@ import rate_limit
 import web
 import ./answers { Outcome, Wait, requested_wait }
 import ./interpolation { Decimals, Waypoint }
+import ./news
 import ./requests { post }
 
 pub type RequestCount = Int where it >= 1, "must be at least 1"
@@ -24,7 +25,10 @@ locked port Turns = rate_limit.Limiter
 // The stream stopped after the controller had accepted this many batches.
 pub data Stopped { accepted: Int, outcome: Outcome, reason: Text }
 
-data Undelivered { outcome: Outcome, reason: Text }
+// Each `wait` here came with the latest answer, and no request has waited it out yet.
+pub data Ending { stopped: Stopped?, wait: Wait? }
+data Accepted { at: Moment, wait: Wait? }
+data Undelivered { outcome: Outcome, reason: Text, wait: Wait? }
 
 // After each request so far, the limiter was paused for the spacing and for any wait that was asked
 // for.
@@ -39,20 +43,20 @@ spec fn is_held_back(limit: Limit) -> Bool {
 }
 
 // The limiter has given a turn since each wait that was asked for, apart from this one.
-spec fn is_only_wait_left(last_wait: Duration) -> Bool {
+spec fn is_only_wait_left(left: Wait?) -> Bool {
   after requested_wait(_, _) returned some(wait) {
-    wait.length == last_wait or rate_limit.wait_for_turn returned _
+    left == wait or rate_limit.wait_for_turn returned _
   }
 }
 
-// Returns the time at which the controller's acceptance of the batch had arrived.
+// Posts a batch until it's accepted or given up. `earlier_wait` came with the batch before it.
 fn deliver(
   api: web.Client,
   limit: Limit,
   batch: [Waypoint],
   decimals: Decimals,
-  edit last_wait: Duration,
-) -> Moment {
+  earlier_wait: Wait?,
+) -> Accepted {
   // Every request has a turn of its own.
   claim before post(_, _, _) {
     last rate_limit.wait_for_turn returned _
@@ -85,13 +89,19 @@ fn deliver(
   }
 
   // No wait is forgotten, including one from before this call.
-  claim is_only_wait_left(last_wait)
-  claim last_wait == old last_wait or rate_limit.wait_for_turn returned _
+  claim if succeeds {
+    is_only_wait_left(result.wait) and rate_limit.wait_for_turn returned _
+  }
 
-  var failed_connections = 0
+  claim if fails Undelivered(e) {
+    is_only_wait_left(e.wait) and (e.wait == earlier_wait or rate_limit.wait_for_turn returned _)
+  }
+
+  news.waiting(earlier_wait)
+  var wait = earlier_wait, failed_connections = 0
   loop {
     rate_limit.wait_for_turn(Turns) catch _ {
-      fail Undelivered { outcome: :not_taken, reason: "the wait for a turn was canceled" }
+      fail Undelivered { outcome: :not_taken, reason: "the wait for a turn was canceled", wait }
     }
 
     sent = post(api, batch, decimals)
@@ -101,24 +111,19 @@ fn deliver(
     Turns.pause(limit.spacing())
     wait = requested_wait(sent, limit.per)
     if wait is some(asked) { Turns.pause(asked.length) }
-    last_wait = wait?.length else 0s
-    if wait is some(Wait { is_guessed: true, .. }) {
-      Log.line(
-        "keyhole: couldn't read the wait in the controller's answer, so counting it as {last_wait}"
-      )
-    }
+    if wait is some(asked) and asked.is_guessed { news.guessed(asked) }
 
     match answers.next_step(sent, wait, failed_connections) {
-      :go_on => return ended_at
-      :stop(outcome) => fail Undelivered { outcome, reason: answers.describe(sent) }
+      :go_on => return Accepted { at: ended_at, wait }
+      :stop(outcome) => fail Undelivered { outcome, reason: answers.describe(sent), wait }
       :send_again(asked) => {
         failed_connections = 0
-        Log.line("keyhole: the controller is busy, so waiting {asked.length}")
+        news.put_off(asked)
       }
       :reconnect(cause, delay) => {
         failed_connections += 1
         Turns.pause(delay)
-        Log.line("keyhole: {cause.reason()}, so trying again in {delay}")
+        news.reconnecting(cause, delay)
       }
     }
   }
@@ -131,28 +136,20 @@ fn set_off_at(batches: [List<Waypoint>], i: Int) -> Moment {
   Moment.from_ms(before.time_ms)
 }
 
-fn report_late(i: Int, batch_count: Int) {
-  Log.line("keyhole: batch {i + 1} of {batch_count} was late, so the mount may be off the target")
-}
-
 spec fn is_latest_late(batches: [List<Waypoint>]) -> Bool {
-  last deliver returned accepted_at and accepted_at > set_off_at(batches, deliver.calls.size - 1)
+  last deliver returned accepted and accepted.at > set_off_at(batches, deliver.calls.size - 1)
 }
 
-spec fn is_latest_reported() -> Bool { report_late(i: deliver.calls.size - 1) called }
+spec fn is_latest_reported() -> Bool { news.late(i: deliver.calls.size - 1) called }
 
-// A spacing this long is announced, since the run would seem to hang.
-const long_spacing = 5s
-
-// Sends the batches in order, and stops at the first that isn't accepted. Either way, it leaves
-// the wait that came with the last answer in `last_wait`, for the caller to stay for.
+// Sends the batches in order, and stops at the first that isn't accepted. Either way, the caller
+// has to stay for the wait that's left.
 pub fn stream(
   site: web.Site,
   limit: Limit,
   batches: [List<Waypoint>],
   decimals: Decimals,
-  edit last_wait: Duration,
-) {
+) -> Ending {
   claim before deliver(_, _, batch, places, _) {
     deliver never failed
       and deliver.calls.size < batches.size
@@ -160,10 +157,10 @@ pub fn stream(
       and places == decimals
   }
 
-  claim if succeeds { deliver never failed and deliver.calls.size == batches.size }
+  claim if result.stopped is none { deliver never failed and deliver.calls.size == batches.size }
 
   // If it stops, it counts the batches that were accepted and passes on the fate of the next.
-  claim if fails Stopped(stopped) {
+  claim if result.stopped is some(stopped) {
     stopped.accepted == deliver.calls.size - 1
       and deliver failed _
       and every deliver(_, _, _, _, _) failed e { e.outcome == stopped.outcome }
@@ -174,37 +171,41 @@ pub fn stream(
     its_limit == limit and rate_limit.Limiter.pause(_, limit.spacing()) called
   }
 
-  claim is_only_wait_left(last_wait)
+  claim is_only_wait_left(result.wait)
 
   // A batch that's accepted late is reported before the stream goes on or ends, and no other is.
   claim before deliver(_, _, _, _, _) { not is_latest_late(batches) or is_latest_reported() }
   claim not is_latest_late(batches) or is_latest_reported()
-  claim before report_late(i, _) { i == deliver.calls.size - 1 and is_latest_late(batches) }
+  claim before news.late(i, _) { i == deliver.calls.size - 1 and is_latest_late(batches) }
 
   api = web.Client { site, timeout: 10s }
   with Turns = rate_limit.Limiter.new(rate_limit.WindowLimit { n: 1, per: limit.spacing() }) {
     // Another run may have only just ended.
     Turns.pause(limit.spacing())
-    if limit.spacing() >= long_spacing {
-      Log.line(
-        "keyhole: keeping to the controller's limit, so waiting {limit.spacing()} before each request"
-      )
-    }
+    news.spacing(limit.spacing())
 
+    var wait: Wait? = none
     for i, batch in batches {
       invariant deliver.calls.size == i
 
-      accepted_at = deliver(api, limit, batch, decimals, edit last_wait) catch e {
-        fail Stopped { accepted: i, outcome: e.outcome, reason: e.reason }
+      accepted = deliver(api, limit, batch, decimals, wait) catch e {
+        stopped = Stopped { accepted: i, outcome: e.outcome, reason: e.reason }
+        return Ending { stopped, wait: e.wait }
       }
 
-      Console.print("Batch {i + 1} of {batches.size} accepted")
-      if accepted_at > set_off_at(batches, i) { report_late(i, batches.size) }
-
-      // After the last batch, the caller announces its stay.
-      if last_wait > 0s and i < batches.size - 1 {
-        Log.line("keyhole: the controller asked for a wait, so waiting {last_wait}")
-      }
+      news.accepted(i, batches.size)
+      if accepted.at > set_off_at(batches, i) { news.late(i, batches.size) }
+      wait = accepted.wait
     }
+
+    Ending { stopped: none, wait }
+  }
+}
+
+// Nothing is saved between runs, so only staying keeps the next one from calling during this wait.
+pub fn stay_for(wait: Wait?) {
+  if wait is some(asked) and asked.length > 0s {
+    news.staying(asked)
+    _ = Timer.sleep(asked.length)
   }
 }

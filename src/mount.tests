@@ -8,7 +8,7 @@ import time
 with fake_net, Http = client.new_pool(quiet: true)
 
 data Arrival { at_ms: Int, message: Text }
-data Session { arrivals: List<Arrival>, stopped: Stopped?, length_ms: Int, last_wait: Duration }
+data Session { arrivals: List<Arrival>, stopped: Stopped?, length_ms: Int, wait: Wait? }
 
 const two_a_second = Limit { requests: 2, per: 1s }
 
@@ -49,10 +49,8 @@ fn play(
     },
     () => {
       start = Clock.monotonic()
-      var stopped: Stopped? = none
-      var last_wait = 0s
-      stream(site, limit, numbered_batches(count), 6, edit last_wait) catch e { stopped = e }
-      Session { arrivals: [], stopped, length_ms: (Clock.monotonic() - start).ms(), last_wait }
+      Ending { stopped, wait } = stream(site, limit, numbered_batches(count), 6)
+      Session { arrivals: [], stopped, length_ms: (Clock.monotonic() - start).ms(), wait }
     },
   )
   expect run.unfinished_steps.is_empty()
@@ -141,14 +139,9 @@ fn play_hasty(answer: [Step]) -> Stopped? {
       if event.kind is not :bytes or replace(edit has_answered, true) { return [] }
       copy answer
     },
-    () => {
-      var stopped: Stopped? = none
-      var last_wait = 0s
-      stream(site, two_a_second, [batch], 6, edit last_wait) catch e { stopped = e }
-      stopped
-    },
+    () => stream(site, two_a_second, [batch], 6),
   )
-  run.result else panic("the stream never ended")
+  (run.result else panic("the stream never ended")).stopped
 }
 
 const hasty_ok = test_peers.send(0, "HTTP/1.1 200 OK\r\ncontent-length: 0\r\n\r\n")
@@ -406,7 +399,7 @@ test "the next request comes as soon as every wait is over, by the answer's cloc
 }
 
 // How an answer's head ends, and whether the client can then read any of its headers.
-table Ending    | text: Str                             | hides_all: Bool {
+table HeadEnd   | text: Str                             | hides_all: Bool {
   with_length   | "content-length: 0\r\n\r\n"           | false
   with_nothing  | "\r\n"                                | false
   chunked       | "transfer-encoding: chunked\r\n\r\n0\r\n\r\n" | false
@@ -437,7 +430,7 @@ const not_text_header: List<u8> = concat(["retry-after: ", [0xff], "\r\n"])
 
 test "every kind of answer gets its wait, or 10 seconds if that can't be read" {
   status = each(200, 400, 429, 500, 503)
-  (retry_after, ending) = (each(RetryAfter.all), each(Ending.all))
+  (retry_after, ending) = (each(RetryAfter.all), each(HeadEnd.all))
   per = if status == 429 { each(1s, 60s) } else { 60s }
   head = concat(["HTTP/1.1 {status} X\r\n", retry_after.header, ending.text])
   session = play(2, [[Step { action: :send(head) }, Step { action: :close }]], Limit {
@@ -459,7 +452,7 @@ test "every kind of answer gets its wait, or 10 seconds if that can't be read" {
   } else {
     is_refused = status == 400 or (status == 503 and has_retry_after)
     expect session.stopped?.outcome == if is_refused { :not_taken } else { :unknown }
-    expect session.batch_numbers() == [0] and session.last_wait == wait
+    expect session.batch_numbers() == [0] and (session.wait?.length else 0s) == wait
   }
 }
 
@@ -545,15 +538,9 @@ test "a failure that won't pass by itself isn't tried again" {
     replies: [each(:not_sent(:denied), :not_sent(:tls_mismatch)), web.reply(200)],
   }
 
-  var last_wait = 0s
   with Http = edit http {
-    expect stream(
-      web.site("http://mount"),
-      two_a_second,
-      numbered_batches(1),
-      6,
-      edit last_wait,
-    ) fails Stopped { accepted: 0, outcome: :not_taken, .. }
+    ending = stream(web.site("http://mount"), two_a_second, numbered_batches(1), 6)
+    expect ending.stopped is some(Stopped { accepted: 0, outcome: :not_taken, .. })
   }
 
   expect http.sent.size == 1
