@@ -20,3 +20,10 @@ pub fn split(waypoints: [Waypoint], batch_size: BatchSize) -> List<List<Waypoint
 
   batches
 }
+
+// When the mount should set off for the first waypoint of batch `i`. That's the time of the
+// waypoint before it, or the track's start.
+pub fn set_off_at(batches: [List<Waypoint>], i: Int) -> Moment {
+  before = if i == 0 { batches[0][0] } else { batches[i - 1][batches[i - 1].size - 1] }
+  Moment.from_ms(before.time_ms)
+}

@@ -14,6 +14,7 @@ import ./fit
 import ./interpolation { Decimals }
 import ./mount
 import ./mount_limits { Limits }
+import ./pace
 import ./plan { Plan }
 import ./report
 import ./requests
@@ -42,8 +43,8 @@ type Command =
 data Controller {
   url: cli.Setting,               // the controller's address
   batch_size: batches.BatchSize,  // the most waypoints that it takes in a request
-  requests: mount.RequestCount,   // the most requests that it takes in a period
-  per: mount.Period,              // that period, such as 1s
+  requests: pace.RequestCount,    // the most requests that it takes in a period
+  per: pace.Period,               // that period, such as 1s
 }
 
 Controller is cli.Cli { url as "--mount URL", per as "--per TIME" }
@@ -130,7 +131,7 @@ fn send_plan(chosen: Plan, controller: Controller, address: web.Site) -> u8 {
     }
 
   Console.print(report.summary(chosen))
-  limit = mount.Limit { requests: controller.requests, per: controller.per }
+  limit = pace.Limit { requests: controller.requests, per: controller.per }
   parts = batches.split(chosen.waypoints, controller.batch_size)
 
   // The stream reports its own failures, so the client needn't log them too.
@@ -140,7 +141,7 @@ fn send_plan(chosen: Plan, controller: Controller, address: web.Site) -> u8 {
 
   var code: u8 = 0
   if ending.stopped is some(stopped) { code = report_failure(failure_of(stopped, parts.size)) }
-  mount.stay_for(ending.wait)
+  pace.stay_for(ending.wait)
   code
 }
 
@@ -225,8 +226,8 @@ fn main() -> u8 {
   }
 
   // Staying comes after every request and after the news, and the run alone decides the exit code.
-  claim before mount.stream(_, _, _, _) { mount.stay_for never called }
-  claim before mount.stay_for(_) {
+  claim before mount.stream(_, _, _, _) { pace.stay_for never called }
+  claim before pace.stay_for(_) {
     last mount.stream returned ending and (ending.stopped is none or io.report returned _)
   }
 

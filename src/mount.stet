@@ -1,26 +1,12 @@
-// The mount controller's HTTP interface.
+// Streams batches to the mount's controller. What each answer leads to is in answers.stet.
 import rate_limit
 import web
-import ./answers { Outcome, Wait, requested_wait }
+import ./answers { Outcome, Wait }
+import ./batches { set_off_at }
 import ./interpolation { Decimals, Waypoint }
 import ./news
+import ./pace { Limit, Turns, is_held_back, is_only_wait_left }
 import ./requests { post }
-
-pub type RequestCount = Int where it >= 1, "must be at least 1"
-pub type Period = Duration where 0s < it <= 8760h, "must be over 0 and at most a year"
-
-// The controller takes at most this many requests in any such period.
-pub data Limit { requests: RequestCount, per: Period }
-
-// Requests are evenly spaced, which suits a controller however it counts them. This rounds up.
-fn Limit.spacing(self) -> Period {
-  claim result.micros() * @requests >= @per.micros()
-  claim (result.micros() - 1) * @requests < @per.micros()
-
-  1us * @per.micros().ceil_div(@requests)
-}
-
-locked port Turns = rate_limit.Limiter
 
 // The stream stopped after the controller had accepted this many batches.
 pub data Stopped { accepted: Int, outcome: Outcome, reason: Text }
@@ -29,25 +15,6 @@ pub data Stopped { accepted: Int, outcome: Outcome, reason: Text }
 pub data Ending { stopped: Stopped?, wait: Wait? }
 data Accepted { at: Moment, wait: Wait? }
 data Undelivered { outcome: Outcome, reason: Text, wait: Wait? }
-
-// After each request so far, the limiter was paused for the spacing and for any wait that was asked
-// for.
-spec fn is_held_back(limit: Limit) -> Bool {
-  after post(_, _, _) returned sent {
-    Turns.pause(limit.spacing()) called and any requested_wait(answer, per) returned wait {
-      identical(answer, sent)
-        and per == limit.per
-        and if wait is some(asked) { Turns.pause(asked.length) called }
-    }
-  }
-}
-
-// The limiter has given a turn since each wait that was asked for, apart from this one.
-spec fn is_only_wait_left(left: Wait?) -> Bool {
-  after requested_wait(_, _) returned some(wait) {
-    left == wait or rate_limit.wait_for_turn returned _
-  }
-}
 
 // Posts a batch until it's accepted or given up. `earlier_wait` came with the batch before it.
 fn deliver(
@@ -106,13 +73,7 @@ fn deliver(
 
     sent = post(api, batch, decimals)
     ended_at = Clock.now()
-
-    // The controller counts a request when it arrives, which may be as late as its answer.
-    Turns.pause(limit.spacing())
-    wait = requested_wait(sent, limit.per)
-    if wait is some(asked) { Turns.pause(asked.length) }
-    if wait is some(asked) and asked.is_guessed { news.guessed(asked) }
-
+    wait = pace.hold_back_after(sent, limit)
     match answers.next_step(sent, wait, failed_connections) {
       :go_on => return Accepted { at: ended_at, wait }
       :stop(outcome) => fail Undelivered { outcome, reason: answers.describe(sent), wait }
@@ -127,13 +88,6 @@ fn deliver(
       }
     }
   }
-}
-
-// When the mount should set off for the first waypoint of batch `i`. That's the time of the
-// waypoint before it, or the track's start.
-fn set_off_at(batches: [List<Waypoint>], i: Int) -> Moment {
-  before = if i == 0 { batches[0][0] } else { batches[i - 1][batches[i - 1].size - 1] }
-  Moment.from_ms(before.time_ms)
 }
 
 spec fn is_latest_late(batches: [List<Waypoint>]) -> Bool {
@@ -179,10 +133,8 @@ pub fn stream(
   claim before news.late(i, _) { i == deliver.calls.size - 1 and is_latest_late(batches) }
 
   api = web.Client { site, timeout: 10s }
-  with Turns = rate_limit.Limiter.new(rate_limit.WindowLimit { n: 1, per: limit.spacing() }) {
-    // Another run may have only just ended.
-    Turns.pause(limit.spacing())
-    news.spacing(limit.spacing())
+  with Turns = limit.limiter() {
+    pace.hold_back_first(limit)
 
     var wait: Wait? = none
     for i, batch in batches {
@@ -199,13 +151,5 @@ pub fn stream(
     }
 
     Ending { stopped: none, wait }
-  }
-}
-
-// Nothing is saved between runs, so only staying keeps the next one from calling during this wait.
-pub fn stay_for(wait: Wait?) {
-  if wait is some(asked) and asked.length > 0s {
-    news.staying(asked)
-    _ = Timer.sleep(asked.length)
   }
 }
