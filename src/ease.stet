@@ -3,27 +3,33 @@
 // Close to the zenith, even a large error in azimuth is a small one on the sky. So the mount can
 // start its swing early and end it late, at one steady rate. For a star straight overhead, half a
 // turn at 2 degrees a second strays by 0.072 degrees, and a star that misses the zenith needs less.
-//
-// A star's listed position may also jump, when its last digit changes. That can make it approach
-// the zenith twice, or put a sudden turn into a very short move.
 import ./interpolation { Decimals, Waypoint, is_rounded, waypoint_at }
 import ./mount_limits { Rate, azimuth_rate }
-import ./plan { Plan }
+import ./plan { Plan, ShortMoves }
 import ./sky { Pass }
 import ./track { UnixMs }
+
+// The choices that a try at easing makes. A swing is centered where the target is as steep
+// `reach_ms` before as it is that long after, so with 0 it's at the steepest instant.
+data Method { reach_ms: Size, short_moves: ShortMoves }
+
+// This treats short moves as the plain plan does.
+fn first_method(decimals: Decimals) -> Method {
+  Method { reach_ms: 0, short_moves: plan.short_moves_for(decimals) }
+}
+
+// A star's listed position may jump, when its last digit changes. That can make it approach the
+// zenith twice, or put a sudden turn into a very short move, even with six places. The reach is
+// half of the longest swing at 2 degrees a second. A star goes up to 0.19 degrees in that time, so
+// a jump of a hundredth hardly changes how near it seems to be on either side.
+const second_method = Method { reach_ms: 45_000, short_moves: :avoided }
 
 fn steepness(pass: Pass, time_ms: UnixMs) -> F64 {
   sky.angles_of(pass.direction_at(time_ms)).altitude.abs()
 }
 
-// Half of the longest swing at 2 degrees a second. A star goes up to 0.19 degrees in that time, so
-// a jump of a hundredth hardly changes how near it seems to be on either side.
-const reach_past_jump_ms = 45_000
-
-// When the target is nearest the zenith or the nadir, if it only approaches once in that time. If
-// it may jump, this is when it's equally far off a while before and a while after.
-fn closest_approach_ms(pass: Pass, from_ms: UnixMs, to_ms: UnixMs, may_jump: Bool) -> UnixMs {
-  reach_ms = if may_jump { reach_past_jump_ms } else { 0 }
+// When the target is nearest the zenith or the nadir, judged from `reach_ms` away on either side.
+fn closest_approach_ms(pass: Pass, from_ms: UnixMs, to_ms: UnixMs, reach_ms: Size) -> UnixMs {
   var early = from_ms, late = to_ms
   while early < late {
     middle = early + (late - early) / 2
@@ -104,7 +110,7 @@ fn end_at(
   kept_ms: UnixMs,
   time_ms: UnixMs,
   decimals: Decimals,
-  may_jump: Bool,
+  short_moves: ShortMoves,
 ) {
   proved require rises_from_start(pass, waypoints),
     pass.start_ms <= kept_ms <= time_ms <= pass.end_ms
@@ -115,13 +121,13 @@ fn end_at(
   while waypoints[waypoints.size - 1].time_ms > kept_ms { _ = waypoints.pop() }
   while waypoints[waypoints.size - 1].time_ms < time_ms {
     from = waypoints[waypoints.size - 1]
-    waypoints.push(plan.next_waypoint(pass, from, time_ms, decimals, may_jump))
+    waypoints.push(plan.next_waypoint(pass, from, time_ms, decimals, short_moves))
   }
 }
 
 // Follows the target as `plan.choose` does, but puts a swing in place of each move that's too fast.
 // It's none if a swing would run into the one before it, or off an end of the track.
-fn propose(pass: Pass, rate: Rate, decimals: Decimals, may_jump: Bool) -> List<Waypoint>? {
+fn propose(pass: Pass, rate: Rate, decimals: Decimals, method: Method) -> List<Waypoint>? {
   claim if result is some(proposed) {
     plan.spans(pass, proposed) and every waypoint in proposed { is_rounded(waypoint, decimals) }
   }
@@ -134,19 +140,18 @@ fn propose(pass: Pass, rate: Rate, decimals: Decimals, may_jump: Bool) -> List<W
     invariant rises_from_start(pass, waypoints) and pass.start_ms <= last_swing_end_ms
 
     from = waypoints[waypoints.size - 1]
-    to = plan.next_waypoint(pass, from, pass.end_ms, decimals, may_jump)
+    to = plan.next_waypoint(pass, from, pass.end_ms, decimals, method.short_moves)
     if azimuth_rate(from, to) <= rate {
       waypoints.push(to)
       continue
     }
 
-    middle_ms = closest_approach_ms(pass, from.time_ms, to.time_ms, may_jump)
+    middle_ms = closest_approach_ms(pass, from.time_ms, to.time_ms, method.reach_ms)
     room_ms = min(middle_ms - last_swing_end_ms, pass.end_ms - middle_ms)
     half_ms = try half_swing_ms(pass, middle_ms, room_ms, rate, decimals)
     start_ms = middle_ms - half_ms
-    kept_ms =
-      max(last_swing_end_ms, start_ms - plan.shortest_beside_ms(half_ms, decimals, may_jump))
-    end_at(pass, edit waypoints, kept_ms, start_ms, decimals, may_jump)
+    kept_ms = max(last_swing_end_ms, start_ms - method.short_moves.shortest_beside_ms(half_ms))
+    end_at(pass, edit waypoints, kept_ms, start_ms, decimals, method.short_moves)
 
     (middle, end) = swing_from(pass, waypoints[waypoints.size - 1], half_ms, decimals)
     waypoints.push(middle)
@@ -163,10 +168,10 @@ spec fn is_eased(pass: Pass, eased: Plan, rate: Rate, decimals: Decimals) -> Boo
     and mount_limits.is_enough(:max_az_rate, rate, eased.waypoints)
 }
 
-fn try_easing(pass: Pass, rate: Rate, decimals: Decimals, may_jump: Bool) -> Plan? {
+fn try_easing(pass: Pass, rate: Rate, decimals: Decimals, method: Method) -> Plan? {
   claim if result is some(eased) { is_eased(pass, eased, rate, decimals) }
 
-  waypoints = try propose(pass, rate, decimals, may_jump)
+  waypoints = try propose(pass, rate, decimals, method)
   if mount_limits.Kind.max_az_rate.need(waypoints).value > rate { return none }
   plan.through(pass, waypoints, decimals)
 }
@@ -175,7 +180,7 @@ fn try_easing(pass: Pass, rate: Rate, decimals: Decimals, may_jump: Bool) -> Pla
 pub fn plan_at(pass: Pass, rate: Rate, decimals: Decimals) -> Plan? {
   claim if result is some(eased) { is_eased(pass, eased, rate, decimals) }
 
-  // Allowing for jumps moves the waypoints, so it's kept for tracks that would have no plan at all.
-  try_easing(pass, rate, decimals, may_jump: false)
-    else try_easing(pass, rate, decimals, may_jump: true)
+  // The second method moves the waypoints, so it's kept for tracks that would have no plan at all.
+  try_easing(pass, rate, decimals, first_method(decimals))
+    else try_easing(pass, rate, decimals, second_method)
 }

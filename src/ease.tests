@@ -110,7 +110,7 @@ test "a star whose position jumps once is followed from any site, however often 
     _ = checked_plan(scene, rate, decimals)
 
     // Few draws come to need the second try, so check that it would do for any of them.
-    expect try_easing(scene.pass(), rate, decimals, may_jump: true) is not none
+    expect try_easing(scene.pass(), rate, decimals, second_method) is not none
   }
 }
 
@@ -118,7 +118,7 @@ test "a star that jumps is followed at ten rows a second" {
   star = star_over(11.42, 0.0, List.filled_by(2601, i => (i - 1300) * 100))
   scene = jumping(star, each(-44_100, 0, 7500), 0.01, 0.01)
   _ = checked_plan(scene, 2, each(1, 6))
-  expect try_easing(scene.pass(), 2, 6, may_jump: true) is not none
+  expect try_easing(scene.pass(), 2, 6, second_method) is not none
 }
 
 test "the nadir is eased too" {

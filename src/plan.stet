@@ -55,11 +55,24 @@ fn next_gap_ms(pass: Pass, from: Waypoint, until_ms: UnixMs, decimals: Decimals)
   good
 }
 
-// The shortest move to leave beside one of `gap_ms`. A rounded angle changes in steps, and a step
-// of a tenth in one millisecond asks for 100 degrees a second. Steps of a millionth do no such
-// harm, but a jump in the track's own position can.
-pub fn shortest_beside_ms(gap_ms: Int, decimals: Decimals, may_jump: Bool) -> Int {
-  if decimals == Degrees.places and not may_jump { 0 } else { gap_ms / 4 }
+// Whether a very short move may be left at the end of a track, or just before an eased swing. Any
+// sudden turn in one asks for a high rate: a tenth of a degree in a millisecond is 100 a second.
+pub type ShortMoves = kept | avoided
+
+// A rounded angle turns in sudden steps, but those of six places are too small to matter.
+pub fn short_moves_for(decimals: Decimals) -> ShortMoves {
+  if decimals == Degrees.places { :kept } else { :avoided }
+}
+
+// The shortest move to leave beside one of `gap_ms`. With a quarter, a sudden turn adds at most
+// four times as much to its rate as to its neighbor's. A larger share would rework more moves that
+// do no harm. Nothing needs exactly a quarter, but any other share would move some plans'
+// waypoints.
+pub fn ShortMoves.shortest_beside_ms(self, gap_ms: Int) -> Int {
+  match self {
+    :kept => 0
+    :avoided => gap_ms / 4
+  }
 }
 
 // The waypoint on the target that comes after `from`, and no later than `until_ms`.
@@ -68,13 +81,13 @@ pub fn next_waypoint(
   from: Waypoint,
   until_ms: UnixMs,
   decimals: Decimals,
-  may_jump: Bool = false,
+  short_moves: ShortMoves,
 ) -> Waypoint {
   claim from.time_ms < result.time_ms <= until_ms and is_rounded(result, decimals)
 
   left_ms = until_ms - from.time_ms
   var gap_ms = next_gap_ms(pass, from, until_ms, decimals)
-  if 0 < left_ms - gap_ms < shortest_beside_ms(gap_ms, decimals, may_jump) {
+  if 0 < left_ms - gap_ms < short_moves.shortest_beside_ms(gap_ms) {
     gap_ms = next_gap_ms(pass, from, from.time_ms + left_ms / 2, decimals)
   }
 
@@ -191,7 +204,7 @@ pub fn choose(pass: Pass, decimals: Decimals) -> Plan {
       is_sound_move(pass, waypoints[i - 1], waypoints[i], worst_error, decimals)
     }
 
-    to = next_waypoint(pass, from, pass.end_ms, decimals)
+    to = next_waypoint(pass, from, pass.end_ms, decimals, short_moves_for(decimals))
     error = error_bound(pass, from, to)
     if error > aim { fail TooFast { time_ms: from.time_ms } }
 
