@@ -5,7 +5,7 @@
 // turn at 2 degrees a second strays by 0.072 degrees, and a star that misses the zenith needs less.
 import ./interpolation { Decimals, Waypoint, is_rounded, waypoint_at }
 import ./mount_limits { Rate, azimuth_rate }
-import ./plan { Plan, ShortMoves }
+import ./plan { Plan, ShortMoves, rises_from_start }
 import ./sky { Pass }
 import ./track { UnixMs }
 
@@ -94,13 +94,6 @@ fn half_swing_ms(
   }
 
   good
-}
-
-spec fn rises_from_start(pass: Pass, waypoints: [Waypoint]) -> Bool {
-  waypoints.size >= 1
-    and waypoints[0].time_ms == pass.start_ms
-    and (every i in 1..waypoints.size { waypoints[i - 1].time_ms < waypoints[i].time_ms })
-    and every waypoint in waypoints { pass.start_ms <= waypoint.time_ms <= pass.end_ms }
 }
 
 // Makes the waypoints end at that time, on the target, by taking back any after `kept_ms`.

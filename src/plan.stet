@@ -112,19 +112,26 @@ spec fn misses_in_one_ms(pass: Pass, from: Waypoint, decimals: Decimals) -> Bool
       > 0.09
 }
 
-pub spec fn spans(pass: Pass, waypoints: [Waypoint]) -> Bool {
-  waypoints.size >= 2
+// The times rise strictly from the track's start, and none is past its end.
+pub spec fn rises_from_start(pass: Pass, waypoints: [Waypoint]) -> Bool {
+  waypoints.size >= 1
     and waypoints[0].time_ms == pass.start_ms
-    and waypoints[waypoints.size - 1].time_ms == pass.end_ms
     and (every i in 1..waypoints.size { waypoints[i - 1].time_ms < waypoints[i].time_ms })
     and every waypoint in waypoints { pass.start_ms <= waypoint.time_ms <= pass.end_ms }
+}
+
+pub spec fn spans(pass: Pass, waypoints: [Waypoint]) -> Bool {
+  rises_from_start(pass, waypoints)
+    and waypoints.size >= 2
+    and waypoints[waypoints.size - 1].time_ms == pass.end_ms
 }
 
 pub spec fn is_rounded_to(plan: Plan, decimals: Decimals) -> Bool {
   plan.decimals == decimals and every waypoint in plan.waypoints { is_rounded(waypoint, decimals) }
 }
 
-// What holds of an upright plan, whether or not it was eased.
+// What holds of an upright plan, whether or not it was eased. It runs from the track's start to its
+// end, and no move's bound is over the error that's reported.
 pub spec fn is_sound(pass: Pass, plan: Plan) -> Bool {
   spans(pass, plan.waypoints)
     and not plan.is_flipped
@@ -137,23 +144,6 @@ pub spec fn is_sound(pass: Pass, plan: Plan) -> Bool {
 pub fn choose(pass: Pass, decimals: Decimals) -> Plan {
   claim if succeeds { is_sound(pass, result) }
   claim if succeeds { is_rounded_to(result, decimals) }
-
-  // The times rise strictly, from the track's start to its end.
-  claim if succeeds {
-    result.waypoints.size >= 2
-      and result.waypoints[0].time_ms == pass.start_ms
-      and result.waypoints[result.waypoints.size - 1].time_ms == pass.end_ms
-  }
-
-  claim if succeeds {
-    every i in 1..result.waypoints.size {
-      result.waypoints[i - 1].time_ms < result.waypoints[i].time_ms
-    }
-  }
-
-  claim if succeeds {
-    every waypoint in result.waypoints { pass.start_ms <= waypoint.time_ms <= pass.end_ms }
-  }
 
   // Each waypoint is the path's own at its time, and its azimuth carries on from the one before.
   claim if succeeds {
@@ -168,17 +158,8 @@ pub fn choose(pass: Pass, decimals: Decimals) -> Plan {
       }
   }
 
-  // No move's bound is over the error that's reported, and that's under a tenth of a degree
-  // even with the most that the Earth's true turn can add.
-  claim if succeeds {
-    every i in 1..result.waypoints.size {
-      error_bound(pass, result.waypoints[i - 1], result.waypoints[i]) <= result.worst_error
-    }
-  }
-
-  claim if succeeds {
-    result.worst_error <= 0.09 and result.worst_error + 0.009 < 0.1
-  }
+  // The error is under a tenth of a degree even with the most that the Earth's true turn can add.
+  claim if succeeds { result.worst_error + 0.009 < 0.1 }
 
   // A track is refused only if the millisecond that's named has a bound of over 0.09 degrees.
   claim if fails TooFast(refusal) {
