@@ -61,10 +61,15 @@ spec fn is_best_move(
   is_moved(before, after, is_flipped, turns) and is_best(limits, before, is_flipped, turns)
 }
 
-proof fn flipping_first_is_the_same(limits: Limits, upright: [Waypoint], over: [Waypoint]) {
-  require is_moved(upright, over, true, 0)
+proof fn flipping_first_is_the_same(
+  limits: Limits,
+  upright: [Waypoint],
+  facing: [Waypoint],
+  is_flipped: Bool,
+) {
+  require is_moved(upright, facing, is_flipped, 0)
   claim every turns: Int {
-    would_fit(limits, upright, true, turns) == would_fit(limits, over, false, turns)
+    would_fit(limits, upright, is_flipped, turns) == would_fit(limits, facing, false, turns)
   }
 }
 
@@ -135,6 +140,35 @@ fn unwound(waypoints: [Waypoint], limits: Limits) -> List<Waypoint>? {
   if limits.obstacle(best) is none { best } else { none }
 }
 
+// The upright plan, or the same one over the top, with the best turns. It's none if no turns fit.
+fn moved(upright: Plan, limits: Limits, is_flipped: Bool) -> Plan? {
+  proved require plan.is_rounded_to(upright, upright.decimals)
+  claim if result is some(fitted) {
+    keeps(limits, fitted.waypoints)
+      and plan.is_rounded_to(fitted, upright.decimals)
+      and fitted.worst_error == upright.worst_error
+      and fitted.is_flipped == is_flipped
+      and any turns: Int {
+        is_best_move(limits, upright.waypoints, fitted.waypoints, is_flipped, turns)
+      }
+  }
+
+  claim if result is none {
+    every turns: Int { not would_fit(limits, upright.waypoints, is_flipped, turns) }
+  }
+
+  facing = if is_flipped { flipped(upright.waypoints) } else { upright.waypoints }
+  proof flipping_first_is_the_same(limits, upright.waypoints, facing, is_flipped)
+  waypoints = try unwound(facing, limits)
+
+  // This names the turns that the claim says there are.
+  spec turns = best_turns(facing, limits)
+  prove is_best_move(limits, upright.waypoints, waypoints, is_flipped, turns)
+  proof moving_adds_no_places(upright.waypoints, waypoints, is_flipped, turns, upright.decimals)
+
+  Plan { ..upright, waypoints, is_flipped }
+}
+
 // The plain plan, unless its azimuth is too fast and can be eased. No other limit has a say, so
 // changing one to the value in a refusal doesn't change the plan that it's judged on.
 fn upright_plan(pass: Pass, plain: Plan, max_az_rate: Rate?) -> Plan {
@@ -202,39 +236,8 @@ pub fn plan_within(pass: Pass, limits: Limits, decimals: Decimals) -> Plan {
   if limits.obstacle(plain.waypoints) is none { return plain }
 
   upright = upright_plan(pass, plain, limits.max_az_rate)
-  if unwound(upright.waypoints, limits) is some(waypoints) {
-    // This names the turns that the claim says there are.
-    prove is_best_move(
-      limits,
-      upright.waypoints,
-      waypoints,
-      false,
-      best_turns(upright.waypoints, limits),
-    )
-    proof moving_adds_no_places(
-      upright.waypoints,
-      waypoints,
-      false,
-      best_turns(upright.waypoints, limits),
-      decimals,
-    )
-    return Plan { ..upright, waypoints }
-  }
-
-  over = flipped(upright.waypoints)
-  proof flipping_first_is_the_same(limits, upright.waypoints, over)
-  if unwound(over, limits) is some(waypoints) {
-    // This names the turns that the claim says there are.
-    prove is_best_move(limits, upright.waypoints, waypoints, true, best_turns(over, limits))
-    proof moving_adds_no_places(
-      upright.waypoints,
-      waypoints,
-      true,
-      best_turns(over, limits),
-      decimals,
-    )
-    return Plan { ..upright, waypoints, is_flipped: true }
-  }
+  if moved(upright, limits, is_flipped: false) is some(fitted) { return fitted }
+  if moved(upright, limits, is_flipped: true) is some(fitted) { return fitted }
 
   need = limits.obstacle(upright.waypoints) else panic("with no obstacle, it fits with no turns")
   fail need
