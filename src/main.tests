@@ -1,10 +1,10 @@
 // These tests run the real main on a simulated machine.
-import json { Json }
 import time
 import server/scenarios {
-  CommandResult, FakeResponse, PeerRequest, Peers, becomes_true, move_clock, peer_address,
-  run_command, set_peer, start_command, write_file,
+  CommandResult, FakeResponse, Peers, becomes_true, move_clock, run_command, set_peer,
+  start_command, write_file,
 }
+import ./fake_mount { FakeMount, answer_with_wait }
 import ./interpolation { Decimals, Degrees, Waypoint }
 import ./model
 import ./sky
@@ -30,7 +30,11 @@ const vega: [u8] = embed "../examples/vega.csv"
 
 const vega_summary = "Waypoints: 8\nWorst expected error: 0.089551 degrees\nFastest azimuth rate: 1.030 degrees a second\n"
 
-const plan_overhead = "plan overhead.csv --lat 40 --lon 0"
+// These name a track and the site that it's seen from. Vega has 8 waypoints, and is still to come.
+const overhead_pass = "overhead.csv --lat 40 --lon 0"
+const vega_pass = "vega.csv --lat 38.92 --lon -77.07"
+
+const plan_overhead: Text = "plan {overhead_pass}"
 
 fn with_tool(scene: fn()) {
   files: [(Str, [u8])] = [
@@ -116,7 +120,7 @@ test "north and east are positive" {
 
 test "the example in README.md prints what it says" {
   with_tool(() => {
-    expect run_command("plan vega.csv --lat 38.92 --lon -77.07").stderr == vega_summary
+    expect run_command("plan {vega_pass}").stderr == vega_summary
   })
 }
 
@@ -302,7 +306,7 @@ test "a plan that can't fit upright goes over the top" {
 test "a plan that's flipped is unwound too" {
   limits = "--max-az-rate 2 --max-alt-rate 2 --min-az -270 --max-az 270 --max-alt 180"
   with_tool(() => {
-    outcome = run_command("plan vega.csv --lat 38.92 --lon -77.07 {limits}")
+    outcome = run_command("plan {vega_pass} {limits}")
     expect outcome.exit_code == 0 and outcome.stderr == vega_summary + over_the_top
     expect outcome.stdout.lines()[1..] == [
       "2027-07-15T03:00:00.000Z,-95.501689,104.607493",
@@ -430,59 +434,15 @@ test "the widest limits are allowed" {
 
 // ## Sending
 
-data Received { time_ms: Int, azimuth_deg: Degrees, altitude_deg: Degrees }
-Received is Json
-
-// A controller that takes `send_command`'s limits, and has room for `capacity` waypoints.
-shared type FakeMount {
-  waypoints: List<Waypoint> = [],
-  request_times: List<MonotonicTime> = [],
-  capacity: Int = 1000,
-}
-
-FakeMount is Peers {
-  fn respond(edit self, request: PeerRequest) -> FakeResponse {
-    expect request.route == ["POST", "api", "waypoints"]
-    now = Clock.monotonic()  // A simulation may set the date back.
-    @request_times.push(now)
-    expect @request_times.count(at => now - at <= 1s) <= 2
-
-    batch = json.parse(request.body).at("waypoints").decode<List<Received>>() catch _ {
-      panic("the body isn't a batch")
-    }
-
-    expect 1 <= batch.size <= 4
-    if @waypoints.size + batch.size > @capacity {
-      return FakeResponse { status: 409, body: "full" }
-    }
-
-    for got in batch {
-      @waypoints.push(Waypoint {
-        time_ms: got.time_ms,
-        azimuth_deg: got.azimuth_deg,
-        altitude_deg: got.altitude_deg,
-      })
-    }
-
-    FakeResponse { status: 202 }
-  }
-}
-
-with Peers = FakeMount {}
-
-fn controller_arguments() -> Text {
-  "--mount {peer_address("mount")}/api --batch-size 4 --requests 2 --per 1s"
-}
-
-fn send_command(file: Str) -> Text { "send {file} --lat 40 --lon 0 {controller_arguments()}" }
+with Peers = FakeMount { batch_size: 4, max_requests: 2 }
 
 test "the controller gets the waypoints that plan prints" {
   with_tool(() => {
     planned = run_command(plan_overhead)
     progress = "Batch 1 of 3 accepted\nBatch 2 of 3 accepted\nBatch 3 of 3 accepted\n"
-    expect run_command(send_command("overhead.csv"))
+    expect run_command(Peers.send_command(overhead_pass))
       == CommandResult { stdout: planned.stderr + progress, stderr: late_lines([1, 2, 3], 3) }
-    expect Peers.waypoints == printed_waypoints(planned.stdout)
+    expect Peers.waypoints() == printed_waypoints(planned.stdout)
   })
 }
 
@@ -496,26 +456,26 @@ test "the waypoints that are sent follow the target from each quarter of the Ear
   points = [-3_600_000, 3_600_000].map(ms => model.point(ms, right_ascension, site.latitude + 0.25))
   scene = model.Scene { points, site }
   with_tool(() => {
-    outcome = run_command("send {scene_arguments(scene)} {controller_arguments()}")
+    outcome = run_command(Peers.send_command(scene_arguments(scene)))
     expect outcome.exit_code == 0
-    scene.expect_followed(Peers.waypoints, printed_error(outcome.stdout))
+    scene.expect_followed(Peers.waypoints(), printed_error(outcome.stdout))
   })
 }
 
 test "one run straight after another keeps to the limit" {
   with_tool(() => {
     for _ in 0..3 {
-      expect run_command(send_command("overhead.csv")).exit_code == 0
+      expect run_command(Peers.send_command(overhead_pass)).exit_code == 0
     }
 
-    expect Peers.request_times.size == 9
+    expect Peers.requests.size == 9
   })
 }
 
 test "nothing is sent for a target that can't be followed" {
   with_tool(() => {
-    expect run_command(send_command("too-fast.csv")).exit_code == 1
-    expect Peers.request_times.is_empty()
+    expect run_command(Peers.send_command("too-fast.csv --lat 40 --lon 0")).exit_code == 1
+    expect Peers.requests.is_empty()
   })
 }
 
@@ -529,12 +489,11 @@ test "nothing is sent or printed for a track that's refused" {
     ),
   )
   with_tool(() => {
-    write_file("bad.csv", "time,ra_deg,dec_deg\n{rows}")
-    outcome = run_command("send bad.csv --lat 38.92 --lon -77.07 {controller_arguments()}")
+    outcome = run_command(Peers.send_command(from_washington(rows)))
     expect outcome.exit_code == exit_code
       and outcome.stdout == ""
       and outcome.stderr.contains(reason)
-    expect Peers.request_times.is_empty()
+    expect Peers.requests.is_empty()
   })
 }
 
@@ -545,13 +504,13 @@ test "the controller gets the plan that's printed when it's eased and flipped" {
     planned = run_command("plan {scene_arguments(scene)} {limits}")
     expect planned.stderr.ends_with("rate: 2.000 degrees a second\n{over_the_top}")
 
-    sent = run_command("send {scene_arguments(scene)} {controller_arguments()} {limits}")
+    sent = run_command(Peers.send_command("{scene_arguments(scene)} {limits}"))
     expect sent.exit_code == 0 and sent.stdout.starts_with(planned.stderr)
-    expect Peers.waypoints == printed_waypoints(planned.stdout)
-    scene.expect_in_view(Peers.waypoints, printed_error(sent.stdout))
+    expect Peers.waypoints() == printed_waypoints(planned.stdout)
+    scene.expect_in_view(Peers.waypoints(), printed_error(sent.stdout))
     expect model.keeps(
       Limits { max_az_rate: 2, max_alt_rate: 2, min_az: 0, max_az: 360, max_alt: 180 },
-      Peers.waypoints,
+      Peers.waypoints(),
     )
   })
 }
@@ -559,17 +518,18 @@ test "the controller gets the plan that's printed when it's eased and flipped" {
 test "nothing is sent for a track that doesn't fit the mount" {
   with_tool(() => {
     limits = "--min-az 0 --max-az 360"
-    outcome = run_command("send {from_washington(through_north)} {controller_arguments()} {limits}")
+    outcome = run_command(Peers.send_command("{from_washington(through_north)} {limits}"))
     expect outcome.exit_code == 1 and outcome.stdout == ""
     expect outcome.stderr.ends_with("04:16:00.000Z it needs --min-az -0.171317\n")
-    expect Peers.request_times.is_empty()
+    expect Peers.requests.is_empty()
   })
 }
 
-test "a refused batch is named" with Peers = FakeMount { capacity: 5 } {
+test "a refused batch is named" {
+  Peers.script = [FakeResponse { status: 202 }, FakeResponse { status: 409, body: "full" }]
   with_tool(() => {
-    outcome = run_command(send_command("overhead.csv"))
-    expect outcome.exit_code == 3 and Peers.request_times.size == 2
+    outcome = run_command(Peers.send_command(overhead_pass))
+    expect outcome.exit_code == 3 and Peers.requests.size == 2
     expect outcome.stderr
       == "{late_lines([1], 3)}keyhole: batch 2 of 3 wasn't accepted: the controller answered 409 full\n"
   })
@@ -577,7 +537,7 @@ test "a refused batch is named" with Peers = FakeMount { capacity: 5 } {
 
 test "a batch that's in doubt has an exit code of its own" {
   with_tool(() => {
-    command = send_command("overhead.csv")
+    command = Peers.send_command(overhead_pass)
     set_peer("mount", :status(500))
     outcome = run_command(command)
     expect outcome.exit_code == 4 and outcome.stderr.contains("batch 1 of 3 may have been accepted")
@@ -586,7 +546,7 @@ test "a batch that's in doubt has an exit code of its own" {
 
 test "a controller that can't be reached is reported once for each try" {
   with_tool(() => {
-    command = send_command("overhead.csv")
+    command = Peers.send_command(overhead_pass)
     set_peer("mount", :down)
     outcome = run_command(command)
     expect outcome.exit_code == 3 and outcome.stderr.lines().size == 5
@@ -604,16 +564,16 @@ test "a controller's settings have to make sense" {
     ("--mount http://mount --batch-size 4 --requests 2", "--per"),
   )
   with_tool(() => {
-    outcome = run_command("send overhead.csv --lat 40 --lon 0 {arguments}")
+    outcome = run_command("send {overhead_pass} {arguments}")
     expect outcome.exit_code == 2 and outcome.stdout == "" and outcome.stderr.contains(reason)
   })
 }
 
 test "a second value can't override a limit, a site or any other option" {
   (arguments, option) = each(
-    ("plan vega.csv --lat 38.92 --lon -77.07 --max-alt 80 --max-alt 90", "--max-alt"),
+    ("plan {vega_pass} --max-alt 80 --max-alt 90", "--max-alt"),
     ("--lat 38.92 plan vega.csv --lat 38.92 --lon -77.07", "--lat"),
-    ("plan vega.csv --lat 38.92 --lon -77.07 --decimals=1 --decimals 6", "--decimals"),
+    ("plan {vega_pass} --decimals=1 --decimals 6", "--decimals"),
   )
   with_tool(() => {
     outcome = run_command(arguments)
@@ -625,7 +585,7 @@ test "every option is refused if it's given twice, even with the same value, and
   rates = "--max-az-rate 2 --max-alt-rate 2"
   travel = "--min-az -720 --max-az 720 --min-alt 0 --max-alt 90"
   with_tool(() => {
-    command = "{send_command("overhead.csv")} --decimals 3 {rates} {travel}"
+    command = "{Peers.send_command(overhead_pass)} --decimals 3 {rates} {travel}"
     words = command.words().list()
     for i in 2..words.size by 2 {
       outcome = run_command("{command} {words[i]} {words[i + 1]}")
@@ -633,7 +593,7 @@ test "every option is refused if it's given twice, even with the same value, and
       expect outcome.stderr.contains("{words[i]} was given twice")
     }
 
-    expect Peers.request_times.is_empty()
+    expect Peers.requests.is_empty()
     expect run_command(command).exit_code == 0
   })
 }
@@ -641,10 +601,10 @@ test "every option is refused if it's given twice, even with the same value, and
 test "whatever fails, no waypoint is repeated or skipped, and the observer is told the truth" {
   with_tool(() => {
     planned = printed_waypoints(run_command(plan_overhead).stdout)
-    command = send_command("overhead.csv")
+    command = Peers.send_command(overhead_pass)
     outcome = simulate(() => run_command(command))
 
-    got = Peers.waypoints
+    got = Peers.waypoints()
     expect got == planned.first_items(got.size)
     confirmed = min(4 * outcome.stdout.count("accepted"), planned.size)
     match outcome.exit_code {
@@ -721,7 +681,7 @@ test "a plan that goes over the top has the places that are asked for too" {
 
 test "the example with tenths in README.md prints what it says" {
   with_tool(() => {
-    expect run_command("plan vega.csv --lat 38.92 --lon -77.07 --decimals 1").stdout.lines() == [
+    expect run_command("plan {vega_pass} --decimals 1").stdout.lines() == [
       "time,azimuth_deg,altitude_deg",
       "2027-07-15T03:00:00.000Z,84.5,75.4",
       "2027-07-15T04:00:04.480Z,91.0,87.1",
@@ -784,14 +744,14 @@ test "the limits judge the angles as they're rounded" {
 test "the number of places has to be from 1 to 6" {
   value = each("0", "7", "-1", "1.5", "two", "99999999999999999999")
   with_tool(() => {
-    for command in [plan_overhead, send_command("overhead.csv")] {
+    for command in [plan_overhead, Peers.send_command(overhead_pass)] {
       outcome = run_command("{command} --decimals {value}")
       expect outcome.exit_code == 2
         and outcome.stdout == ""
         and outcome.stderr.contains("--decimals")
     }
 
-    expect Peers.request_times.is_empty()
+    expect Peers.requests.is_empty()
   })
 }
 
@@ -801,32 +761,19 @@ test "the help describes the number of places" {
   })
 }
 
-shared type RecordingMount { bodies: List<Text> = [] }
-
-RecordingMount is Peers {
-  fn respond(edit self, request: PeerRequest) -> FakeResponse {
-    @bodies.push("{request.body}")
-    FakeResponse {}
-  }
-}
-
-fn one_batch() -> Text {
-  "--mount {peer_address("mount")} --batch-size 100 --requests 10 --per 1s"
-}
-
 test "angles are sent as numbers with just the places that are asked for"
-    with Peers = RecordingMount {} {
+    with Peers = FakeMount { path: "" } {
   with_tool(() => {
-    expect run_command("send {from_washington(one_second)} --decimals 1 {one_batch()}").exit_code
+    expect run_command(Peers.send_command("{from_washington(one_second)} --decimals 1")).exit_code
       == 0
-    expect Peers.bodies == [
+    expect Peers.bodies() == [
       `{"waypoints":[{"time_ms":1815613200000,"azimuth_deg":74.2,"altitude_deg":52.4},{"time_ms":1815613201000,"azimuth_deg":73.2,"altitude_deg":52.0}]}`,
     ]
   })
 }
 
 test "the controller gets the very digits that are printed, however the plan was fitted"
-    with Peers = RecordingMount {} {
+    with Peers = FakeMount {} {
   decimals: Decimals = each(1..=6)
   limits = each("", "--max-az-rate 2 --max-alt-rate 2 --min-az 0 --max-az 360 --max-alt 180")
   scene = model.star(0.01)
@@ -845,42 +792,19 @@ test "the controller gets the very digits that are printed, however the plan was
       )
     }
 
-    expect run_command("send {options} {one_batch()}") == CommandResult {
+    expect run_command(Peers.send_command(options)) == CommandResult {
       stdout: "{planned.stderr}Batch 1 of 1 accepted\n",
       stderr: late_lines([1], 1),
     }
 
-    expect Peers.bodies == ["\{\"waypoints\":[{objects.join(",")}]}"]
+    expect Peers.bodies() == ["\{\"waypoints\":[{objects.join(",")}]}"]
   })
 }
 
 // ## Waits
 
-// A controller that answers from `script`, and accepts once that's used.
-shared type ScriptedMount {
-  script: List<FakeResponse> = [],
-  request_times: List<MonotonicTime> = [],
-}
-
-ScriptedMount is Peers {
-  fn respond(edit self, _request: PeerRequest) -> FakeResponse {
-    @request_times.push(Clock.monotonic())
-    @script.get(@request_times.size - 1) else FakeResponse {}
-  }
-}
-
-fn answer_with_wait(status: Int, retry_after: Str) -> FakeResponse {
-  FakeResponse { status, headers: [("Retry-After", retry_after)], body: "" }
-}
-
-// Vega has 8 waypoints.
-fn send_vega(batch_size: Int = 100) -> Text {
-  limits = "--batch-size {batch_size} --requests 10 --per 1s"
-  "send vega.csv --lat 38.92 --lon -77.07 --mount {peer_address("mount")} {limits}"
-}
-
 test "a run reports its outcome at once, and then stays for its last answer's wait"
-    with Peers = ScriptedMount {} {
+    with Peers = FakeMount {} {
   (status, exit_code, progress, failure) = each(
     (200, 0, "Batch 1 of 1 accepted\n", ""),
     (400, 3, "", "keyhole: batch 1 of 1 wasn't accepted: the controller answered 400\n"),
@@ -893,32 +817,33 @@ test "a run reports its outcome at once, and then stays for its last answer's wa
   )
   Peers.script = [answer_with_wait(status, "2")]
   with_tool(() => {
-    tool = start_command(send_vega())
+    tool = start_command(Peers.send_command(vega_pass))
     expect becomes_true(500ms, () => tool.stderr().contains("staying"))
     expect tool.stdout() == vega_summary + progress
     expect tool.stderr() == "{failure}keyhole: the controller asked for a wait, so staying for 2s\n"
 
-    expect tool.wait_for_exit(3s) == exit_code and Peers.request_times.size == 1
-    expect 2s <= Clock.monotonic() - Peers.request_times[0] <= 2.1s
+    expect tool.wait_for_exit(3s) == exit_code and Peers.requests.size == 1
+    expect 2s <= Peers.since_last_request() <= 2.1s
   })
 }
 
 test "a run exits at once if its last answer has no wait, or one of zero"
-    with Peers = ScriptedMount {} {
+    with Peers = FakeMount {} {
   Peers.script = [each(FakeResponse {}, answer_with_wait(200, "0"))]
   with_tool(() => {
-    expect run_command(send_vega())
+    expect run_command(Peers.send_command(vega_pass))
       == CommandResult { stdout: "{vega_summary}Batch 1 of 1 accepted\n" }
-    expect Clock.monotonic() - Peers.request_times[0] < 50ms
+    expect Peers.requests.size == 1 and Peers.since_last_request() < 50ms
   })
 }
 
-test "a run doesn't stay for a wait that it has already kept" with Peers = ScriptedMount {} {
+test "a run doesn't stay for a wait that it has already kept"
+    with Peers = FakeMount { batch_size: 4 } {
   Peers.script = [answer_with_wait(each(200, 429, 503), "2")]
   with_tool(() => {
-    outcome = run_command(send_vega(batch_size: 4))
+    outcome = run_command(Peers.send_command(vega_pass))
     expect outcome.exit_code == 0 and not outcome.stderr.contains("staying")
-    expect Clock.monotonic() - Peers.request_times[Peers.request_times.size - 1] < 50ms
+    expect Peers.since_last_request() < 50ms
   })
 }
 
@@ -941,20 +866,18 @@ fn DrawnAnswer.response(self) -> FakeResponse {
 
 test "however runs end, one straight after another never calls during a wait" (
   answers: DrawnAnswers,
-) with Peers = ScriptedMount {} {
+) with Peers = FakeMount { batch_size: 4 } {
   Peers.script = answers.map(answer => answer.response())
   with_tool(() => {
-    while Peers.request_times.size <= answers.size { _ = run_command(send_vega(batch_size: 4)) }
+    while Peers.requests.size <= answers.size { _ = run_command(Peers.send_command(vega_pass)) }
 
     for i, answer in answers {
-      if answer.wait_seconds is some(seconds) {
-        expect Peers.request_times[i + 1] - Peers.request_times[i] >= 1s * seconds
-      }
+      if answer.wait_seconds is some(seconds) { expect Peers.gap_after(i) >= 1s * seconds }
     }
   })
 }
 
-test "each value in a list of waits or dates counts" with Peers = ScriptedMount {} {
+test "each value in a list of waits or dates counts" with Peers = FakeMount {} {
   (status, date, retry_after, wait) = each(
     (429, "", "1, 3", 3s),
     (503, "", "3,1", 3s),
@@ -971,32 +894,32 @@ test "each value in a list of waits or dates counts" with Peers = ScriptedMount 
   if date != "" { answer.headers.push(("Date", date)) }
   Peers.script = [answer]
   with_tool(() => {
-    expect run_command(send_vega()) == CommandResult {
+    expect run_command(Peers.send_command(vega_pass)) == CommandResult {
       stdout: "{vega_summary}Batch 1 of 1 accepted\n",
       stderr: "keyhole: the controller is busy, so waiting {wait}\n",
     }
 
-    expect wait <= Peers.request_times[1] - Peers.request_times[0] <= wait + 50ms
+    expect wait <= Peers.gap_after(0) <= wait + 50ms
   })
 }
 
 test "a run stays for 10 seconds if its last batch is accepted with a wait that can't be read"
-    with Peers = ScriptedMount {} {
+    with Peers = FakeMount {} {
   Peers.script = [answer_with_wait(200, "soon")]
   with_tool(() => {
-    outcome = run_command(send_vega())
+    outcome = run_command(Peers.send_command(vega_pass))
     expect outcome.exit_code == 0 and outcome.stdout == "{vega_summary}Batch 1 of 1 accepted\n"
     expect outcome.stderr.lines() == [
       "keyhole: couldn't read the wait in the controller's answer, so counting it as 10s",
       "keyhole: the controller asked for a wait, so staying for 10s",
     ]
 
-    expect 10s <= Clock.monotonic() - Peers.request_times[0] <= 10.1s
+    expect Peers.requests.size == 1 and 10s <= Peers.since_last_request() <= 10.1s
   })
 }
 
 test "a 429 waits 10 seconds if it has a Retry-After, but no value in it can be read"
-    with Peers = ScriptedMount {} {
+    with Peers = FakeMount { batch_size: 3 } {
   (answer, wait) = each(
     (answer_with_wait(429, "3s"), 10s),
     (answer_with_wait(429, "Mon, 01 Mar 2027 09:00:06 +0000"), 10s),
@@ -1005,18 +928,18 @@ test "a 429 waits 10 seconds if it has a Retry-After, but no value in it can be 
   )
   Peers.script = [answer]
   with_tool(() => {
-    outcome = run_command(send_vega(batch_size: 3))
-    expect outcome.exit_code == 0 and Peers.request_times.size == 4
-    expect wait <= Peers.request_times[1] - Peers.request_times[0] <= wait + 50ms
+    outcome = run_command(Peers.send_command(vega_pass))
+    expect outcome.exit_code == 0 and Peers.requests.size == 4
+    expect wait <= Peers.gap_after(0) <= wait + 50ms
     expect outcome.stderr.count("couldn't read the wait") == if wait == 10s { 1 } else { 0 }
   })
 }
 
 test "a 503 whose wait can't be read stops the run, which then stays for 10 seconds"
-    with Peers = ScriptedMount {} {
+    with Peers = FakeMount { batch_size: 3 } {
   Peers.script = [answer_with_wait(503, each("soon", "soon, later"))]
   with_tool(() => {
-    tool = start_command(send_vega(batch_size: 3))
+    tool = start_command(Peers.send_command(vega_pass))
     expect becomes_true(500ms, () => tool.stderr().contains("staying"))
     expect tool.stderr().lines() == [
       "keyhole: couldn't read the wait in the controller's answer, so counting it as 10s",
@@ -1024,20 +947,20 @@ test "a 503 whose wait can't be read stops the run, which then stays for 10 seco
       "keyhole: the controller asked for a wait, so staying for 10s",
     ]
 
-    expect tool.wait_for_exit(11s) == 3 and Peers.request_times.size == 1
-    expect 10s <= Clock.monotonic() - Peers.request_times[0] <= 10.1s
+    expect tool.wait_for_exit(11s) == 3 and Peers.requests.size == 1
+    expect 10s <= Peers.since_last_request() <= 10.1s
   })
 }
 
 // The simulated clock starts just after 09:00.
-test "a controller's clock that's an hour fast doesn't stretch a wait"
-    with Peers = ScriptedMount {} {
+test "a controller's clock that's an hour fast doesn't stretch a wait" with Peers = FakeMount {} {
   var answer = answer_with_wait(429, "Mon, 01 Mar 2027 10:00:02 GMT")
   answer.headers.push(("Date", "Mon, 01 Mar 2027 10:00:00 GMT"))
   Peers.script = [answer]
   with_tool(() => {
-    expect run_command(send_vega()).stderr == "keyhole: the controller is busy, so waiting 2s\n"
-    expect 2s <= Peers.request_times[1] - Peers.request_times[0] <= 2050ms
+    expect run_command(Peers.send_command(vega_pass)).stderr
+      == "keyhole: the controller is busy, so waiting 2s\n"
+    expect 2s <= Peers.gap_after(0) <= 2050ms
   })
 }
 
@@ -1055,14 +978,14 @@ fn late_lines(numbers: [Int], batch_count: Int) -> Text {
 
 // Batch 2 begins with 04:14:33.856, but the waypoint before it is at 04:12:01.280.
 test "a batch is late if the mount should already have set off for it"
-    with Peers = ScriptedMount {} {
+    with Peers = FakeMount { batch_size: 3 } {
   (now, late) = each(("2027-07-15T02:00:00Z", ""), ("2027-07-15T04:14:00Z", late_lines([1, 2], 3)))
   with_tool(() => {
     set_clock(now)
     progress = "Batch 1 of 3 accepted\nBatch 2 of 3 accepted\nBatch 3 of 3 accepted\n"
-    expect run_command(send_vega(batch_size: 3))
+    expect run_command(Peers.send_command(vega_pass))
       == CommandResult { stdout: vega_summary + progress, stderr: late }
-    expect run_command("plan vega.csv --lat 38.92 --lon -77.07").stderr == vega_summary
+    expect run_command("plan {vega_pass}").stderr == vega_summary
   })
 }
 
@@ -1073,31 +996,18 @@ type SlowAnswers = List<SlowAnswer> where it.size <= 6
 type SmallBatch = Int where 1 <= it <= 4
 type LeadSeconds = Int where -30 <= it <= 10
 
-// A controller that notes when it accepts each batch, by the clock of the program's machine.
-shared type TimedMount { script: List<SlowAnswer> = [], accepted_at: List<Moment> = [] }
-
-TimedMount is Peers {
-  fn respond(edit self, _request: PeerRequest) -> FakeResponse {
-    answer = if @script.is_empty() {
-      SlowAnswer { is_put_off: false, delay_tenths: 0, wait_seconds: 0 }
-    } else {
-      @script.remove(0)
-    }
-
-    if not answer.is_put_off { @accepted_at.push(Clock.now() + 100ms * answer.delay_tenths) }
-    FakeResponse {
-      ..answer_with_wait(if answer.is_put_off { 429 } else { 200 }, "{answer.wait_seconds}"),
-      delay_ms: 100 * answer.delay_tenths,
-    }
-  }
+fn SlowAnswer.response(self) -> FakeResponse {
+  status = if @is_put_off { 429 } else { 200 }
+  FakeResponse { ..answer_with_wait(status, "{@wait_seconds}"), delay_ms: 100 * @delay_tenths }
 }
 
 test "every batch that's accepted late is reported, and no other is" (
   answers: SlowAnswers,
   batch_size: SmallBatch,
   lead_seconds: LeadSeconds,
-) with Peers = TimedMount {} {
-  Peers.script = answers
+) with Peers = FakeMount { max_requests: 1, per: 2s } {
+  Peers.batch_size = batch_size
+  Peers.script = answers.map(answer => answer.response())
   with_tool(() => {
     // This is a satellite's pass of 30 seconds, wherever the sky has turned to.
     start = Moment.from_seconds(Clock.now().seconds() + lead_seconds)
@@ -1110,28 +1020,22 @@ test "every batch that's accepted late is reported, and no other is" (
 
     pass = "pass.csv --lat 40 --lon 1"
     waypoints = printed_waypoints(run_command("plan {pass}").stdout)
-    limits = "--batch-size {batch_size} --requests 1 --per 2s"
-    outcome = run_command("send {pass} --mount {peer_address("mount")} {limits}")
+    outcome = run_command(Peers.send_command(pass))
     batch_count = waypoints.size.ceil_div(batch_size)
-    expect outcome.exit_code == 0 and Peers.accepted_at.size == batch_count > 1
+    expect outcome.exit_code == 0 and Peers.accepted().size == batch_count > 1
 
-    for i, accepted_at in Peers.accepted_at {
+    for i, request in Peers.accepted() {
       set_off_at = Moment.from_ms(waypoints[max(i * batch_size - 1, 0)].time_ms)
       reports = outcome.stderr.count(late_lines([i + 1], batch_count))
 
       // The answer takes a few milliseconds to get back.
-      if accepted_at > set_off_at { expect reports == 1 }
-      if accepted_at + 10ms <= set_off_at { expect reports == 0 }
+      if request.answered_at > set_off_at { expect reports == 1 }
+      if request.answered_at + 10ms <= set_off_at { expect reports == 0 }
     }
   })
 }
 
 // ## Announcing pauses
-
-// Vega is still to come, so no batch is late.
-fn send_vega_at(requests: Int, per: Duration) -> Text {
-  send_vega(batch_size: 3).replace("--requests 10 --per 1s", "--requests {requests} --per {per}")
-}
 
 fn wait_line(wait: Duration) -> Text {
   "keyhole: the controller asked for a wait, so waiting {wait}\n"
@@ -1142,18 +1046,18 @@ fn spacing_line(spacing: Duration) -> Text {
 }
 
 test "a wait that comes with an acceptance is announced as it begins"
-    with Peers = ScriptedMount {} {
+    with Peers = FakeMount { batch_size: 3 } {
   Peers.script = [answer_with_wait(200, "30")]
   with_tool(() => {
-    tool = start_command(send_vega(batch_size: 3))
+    tool = start_command(Peers.send_command(vega_pass))
     expect becomes_true(500ms, () => tool.stderr() == wait_line(30s))
     expect tool.wait_for_exit(31s) == 0 and tool.stderr() == wait_line(30s)
-    expect Peers.request_times[1] - Peers.request_times[0] >= 30s
+    expect Peers.gap_after(0) >= 30s
   })
 }
 
 test "each answer's lines come in order, and only the last one's wait is a stay"
-    with Peers = ScriptedMount {} {
+    with Peers = FakeMount { batch_size: 4 } {
   Peers.script = [
     answer_with_wait(200, "soon"),
     answer_with_wait(429, "0"),
@@ -1162,7 +1066,7 @@ test "each answer's lines come in order, and only the last one's wait is a stay"
   ]
   with_tool(() => {
     set_clock("2027-07-16T00:00:00Z")
-    outcome = run_command(send_vega(batch_size: 4))
+    outcome = run_command(Peers.send_command(vega_pass))
     expect outcome.exit_code == 0
       and outcome.stderr.lines() == [
         "keyhole: couldn't read the wait in the controller's answer, so counting it as 10s",
@@ -1177,14 +1081,15 @@ test "each answer's lines come in order, and only the last one's wait is a stay"
 }
 
 test "a spacing of 5 seconds or more is announced once, before the first request"
-    with Peers = ScriptedMount {} {
+    with Peers = FakeMount { batch_size: 3, max_requests: 1 } {
   (per, announced) = each((4s, ""), (5s, spacing_line(5s)), (1h, spacing_line(1h)))
+  Peers.per = per
   with_tool(() => {
     began = Clock.monotonic()
-    tool = start_command(send_vega_at(1, per))
+    tool = start_command(Peers.send_command(vega_pass))
     expect becomes_true(500ms, () => tool.stdout() == vega_summary and tool.stderr() == announced)
     expect tool.wait_for_exit(per * 4) == 0 and tool.stderr() == announced
-    expect Peers.request_times[0] - began >= per
+    expect Peers.requests[0].arrived_at - began >= per
   })
 }
 
@@ -1195,11 +1100,13 @@ test "whatever the answers, each wait and a long spacing get one line as they be
   answers: DrawnAnswers,
   requests: FewRequests,
   per_seconds: PerSeconds,
-) with Peers = ScriptedMount {} {
+) with Peers = FakeMount { batch_size: 3 } {
   Peers.script = answers.map(answer => answer.response())
   per = 1s * per_seconds
+  Peers.max_requests = requests
+  Peers.per = per
   with_tool(() => {
-    tool = start_command(send_vega_at(requests, per))
+    tool = start_command(Peers.send_command(vega_pass))
     scenarios.wait(100ms)
     expect tool.stderr().lines().size == if per >= 5s * requests { 1 } else { 0 }
 
@@ -1210,13 +1117,13 @@ test "whatever the answers, each wait and a long spacing get one line as they be
 
       // Requests can be a third of a second apart, and `becomes_true` may look less often than
       // that.
-      while Peers.request_times.size <= i {
+      while Peers.requests.size <= i {
         expect tool.exit_code() is none
         scenarios.wait(200ms)
       }
 
       scenarios.wait(20ms)
-      expect Peers.request_times.size == i + 1
+      expect Peers.requests.size == i + 1
       lines = tool.stderr()[said..]
         .lines()
         .filter(line => line.contains(", so waiting") or line.contains(", so staying"))
