@@ -57,6 +57,19 @@ fn play(
   Session { ..run.result else panic("the stream never ended"), arrivals }
 }
 
+// Sends these very bytes, and closes the connection.
+fn raw_answer(bytes: [u8]) -> List<Step> {
+  [Step { action: :send(bytes) }, Step { action: :close }]
+}
+
+// A whole answer that has these lines as its headers, and no body.
+fn answer_with(status: Int, headers: [Text]) -> List<Step> {
+  lines = headers.map(header => "{header}\r\n").join("")
+  raw_answer("HTTP/1.1 {status} X\r\n{lines}content-length: 0\r\n\r\n")
+}
+
+// ## Acceptances and refusals
+
 test "a batch is posted as JSON" {
   message = play(1, []).arrivals[0].message
   expect message.starts_with("POST /waypoints HTTP/1.1\r\n")
@@ -117,10 +130,10 @@ test "any 2xx accepts a batch" {
 }
 
 test "a 2xx accepts a batch even if its body is too long or breaks off" {
-  answer = each(response_steps(0, 200, "x".repeat(100_000)), [
-    test_peers.send(0, "HTTP/1.1 200 OK\r\ncontent-length: 50\r\n\r\nab"),
-    Step { action: :close },
-  ])
+  answer = each(
+    response_steps(0, 200, "x".repeat(100_000)),
+    raw_answer("HTTP/1.1 200 OK\r\ncontent-length: 50\r\n\r\nab"),
+  )
   session = play(2, [answer])
   expect session.stopped is none and session.batch_numbers() == [0, 1]
 }
@@ -166,8 +179,7 @@ test "a 2xx that comes early accepts a batch that the controller goes on to read
 
 test "a redirect isn't followed" {
   status = each(301, 302, 303, 307, 308)
-  head = "HTTP/1.1 {status} X\r\nlocation: /waypoints/new\r\ncontent-length: 0\r\n\r\n"
-  session = play(2, [[test_peers.send(0, head), Step { action: :close }]])
+  session = play(2, [answer_with(status, ["location: /waypoints/new"])])
   expect session.arrivals.size == 1
   expect session.stopped is some(Stopped { accepted: 0, outcome: :unknown, .. })
 }
@@ -183,8 +195,7 @@ test "a request times out after 10 seconds, and no sooner" {
 // ## Waits
 
 fn asks_to_wait(status: Int, retry_after: Str) -> List<Step> {
-  head = "HTTP/1.1 {status} X\r\nretry-after: {retry_after}\r\ncontent-length: 0\r\n\r\n"
-  [test_peers.send(0, head), Step { action: :close }]
+  answer_with(status, ["retry-after: {retry_after}"])
 }
 
 test "a batch that's put off is sent again after the wait, however long that is" {
@@ -206,41 +217,43 @@ test "a wait may be given as a date" {
   expect session.batch_numbers() == [0, 0] and 590_000 <= session.gap_ms(1) <= 601_000
 }
 
-fn asks_to_wait_until(until: Str, its_date: Str) -> List<Step> {
-  asks_to_wait(429, "{until}\r\ndate: {its_date}")
+fn asks_to_wait_until(until: Str, its_dates: [Text]) -> List<Step> {
+  answer_with(429, ["retry-after: {until}"] + its_dates.map(date => "date: {date}"))
 }
 
 test "a wait until a date lasts until the controller's clock gets there, if that's behind" {
   hour = each("Mon, 01 Mar 2027 08", "Thu, 01 Jan 1970 00")
-  session = play(1, [asks_to_wait_until("{hour}:10:00 GMT", "{hour}:00:00 GMT")])
+  session = play(1, [asks_to_wait_until("{hour}:10:00 GMT", ["{hour}:00:00 GMT"])])
   expect session.batch_numbers() == [0, 0] and 600_000 <= session.gap_ms(1) <= 600_050
 }
 
 test "a wait until a date ends when the controller's clock gets there, if that's ahead" {
-  session =
-    play(1, [asks_to_wait_until("Mon, 01 Mar 2027 09:10:00 GMT", "Mon, 01 Mar 2027 09:09:00 GMT")])
+  session = play(1, [
+    asks_to_wait_until("Mon, 01 Mar 2027 09:10:00 GMT", ["Mon, 01 Mar 2027 09:09:00 GMT"]),
+  ])
   expect session.batch_numbers() == [0, 0] and 60_000 <= session.gap_ms(1) <= 60_050
 }
 
 test "a controller's clock that's unreadable doesn't shorten a wait" {
-  session = play(1, [asks_to_wait_until("Mon, 01 Mar 2027 09:10:00 GMT", "today")])
+  session = play(1, [asks_to_wait_until("Mon, 01 Mar 2027 09:10:00 GMT", ["today"])])
   expect session.batch_numbers() == [0, 0] and 590_000 <= session.gap_ms(1) <= 601_000
 }
 
 test "an answer that names two waits is held to the longer" {
-  session = play(1, [asks_to_wait(each(429, 503), each("1", "soon") + "\r\nretry-after: 30")])
+  first = each("1", "soon")
+  session = play(1, [answer_with(each(429, 503), ["retry-after: {first}", "retry-after: 30"])])
   expect session.batch_numbers() == [0, 0] and 30_000 <= session.gap_ms(1) <= 30_050
 }
 
 test "an answer that has two dates waits for the clock that's further behind" {
-  dates = "Mon, 01 Mar 2027 09:00:00 GMT\r\ndate: Mon, 01 Mar 2027 08:00:00 GMT"
+  dates: List<Text> = ["Mon, 01 Mar 2027 09:00:00 GMT", "Mon, 01 Mar 2027 08:00:00 GMT"]
   session = play(1, [asks_to_wait_until("Mon, 01 Mar 2027 08:10:00 GMT", dates)])
   expect session.batch_numbers() == [0, 0] and 600_000 <= session.gap_ms(1) <= 600_050
 }
 
 test "a byte that isn't text doesn't hide the rest of a list" {
   head = concat(["HTTP/1.1 429 X\r\nretry-after: ", [0xff], ", 30\r\ncontent-length: 0\r\n\r\n"])
-  session = play(1, [[Step { action: :send(head) }, Step { action: :close }]])
+  session = play(1, [raw_answer(head)])
   expect 30_000 <= session.gap_ms(1) <= 30_050
 }
 
@@ -253,22 +266,11 @@ test "a wait is heard even if its header comes well after the status" {
   expect play(1, [slow]).gap_ms(1) >= 30_900
 }
 
-test "a 429 with no usable wait holds back for a whole period" {
-  broken_off: List<Step> = [
-    test_peers.send(0, "HTTP/1.1 429 X\r\nretry-after: 3"),
-    Step { action: :close },
-  ]
+test "a 429 whose wait is missing or can't be read waits for a period that's over 10 seconds" {
+  broken_off = raw_answer("HTTP/1.1 429 X\r\nretry-after: 3")
   answer = each(response_steps(0, 429, ""), asks_to_wait(429, "soon"), broken_off)
   session = play(1, [answer], Limit { requests: 100, per: 60s })
   expect session.batch_numbers() == [0, 0] and 60_000 <= session.gap_ms(1) <= 60_050
-}
-
-test "a wait isn't lost to a Transfer-Encoding that the client can't read" {
-  encoding = each("gzip, chunked", "identity", "chunked\r\ntransfer-encoding: chunked")
-  answer = "HTTP/1.1 429 X\r\nretry-after: 5\r\ntransfer-encoding: {encoding}\r\n\r\n0\r\n\r\n"
-  session = play(1, [[test_peers.send(0, answer), Step { action: :close }]])
-  expect session.stopped is none and session.batch_numbers() == [0, 0]
-  expect session.gap_ms(1) >= 5000
 }
 
 test "a wait of nothing doesn't lift the limit, even if the request was slow to arrive" {
@@ -350,7 +352,7 @@ table Comma | text: Str {
 data Listed { value: Value, comma: Comma? }
 type ListedValues = List<Listed> where it.size <= 8
 
-fn header_lines(values: [Listed], hour: Hour) -> Text {
+fn header_lines(values: [Listed], hour: Hour) -> List<Text> {
   var lines = List<Text>()
   for listed in values {
     (name, text) = listed.value.header(hour)
@@ -363,17 +365,16 @@ fn header_lines(values: [Listed], hour: Hour) -> Text {
     }
   }
 
-  lines.map(line => "{line}\r\n").join("")
+  lines
 }
 
 test "the next request comes as soon as every wait is over, by the answer's clocks or else ours" (
   values: ListedValues,
   hour: Hour,
 ) {
-  head = "HTTP/1.1 {each(200, 429)} X\r\n{header_lines(values, hour)}content-length: 0\r\n\r\n"
+  answer = answer_with(each(200, 429), header_lines(values, hour))
   began = Clock.now()
-  session =
-    play(2, [[test_peers.send(0, head), Step { action: :close }]], Limit { requests: 1, per: 1s })
+  session = play(2, [answer], Limit { requests: 1, per: 1s })
 
   var clocks = List<Moment>()
   for listed in values {
@@ -406,6 +407,7 @@ table HeadEnd   | text: Str                             | hides_all: Bool {
   gzipped       | "transfer-encoding: gzip, chunked\r\n\r\n0\r\n\r\n" | true
   identity      | "transfer-encoding: identity\r\n\r\n" | true
   chunked_twice | "transfer-encoding: chunked, chunked\r\n\r\n0\r\n\r\n" | true
+  two_encodings | "transfer-encoding: chunked\r\ntransfer-encoding: chunked\r\n\r\n0\r\n\r\n" | true
   bad_length    | "content-length: x\r\n\r\n"           | true
   broken_off    | ""                                    | true
   too_many      | many_headers                          | true
@@ -433,10 +435,7 @@ test "every kind of answer gets its wait, or 10 seconds if that can't be read" {
   (retry_after, ending) = (each(RetryAfter.all), each(HeadEnd.all))
   per = if status == 429 { each(1s, 60s) } else { 60s }
   head = concat(["HTTP/1.1 {status} X\r\n", retry_after.header, ending.text])
-  session = play(2, [[Step { action: :send(head) }, Step { action: :close }]], Limit {
-    requests: 1000,
-    per,
-  })
+  session = play(2, [raw_answer(head)], Limit { requests: 1000, per })
 
   has_retry_after = retry_after is not :absent and not ending.hides_all
   has_no_header = ending.hides_all or (retry_after is :absent and ending is :with_nothing)
