@@ -9,6 +9,7 @@ import subprocess
 import threading
 import time
 from contextlib import contextmanager
+from dataclasses import dataclass, field
 from datetime import datetime, timedelta, timezone
 from http.server import BaseHTTPRequestHandler, HTTPServer
 
@@ -48,17 +49,59 @@ def write_vega(years_ahead=1):
     write_track([(start, 279.47, 38.81), (start + timedelta(hours=3), 279.47, 38.81)])
 
 
-class QuietHandler(BaseHTTPRequestHandler):
-    def log_message(self, *_):
-        pass
+def send_arguments(batch_size, requests_a_second):
+    limits = ["--batch-size", str(batch_size), "--requests", str(requests_a_second), "--per", "1s"]
+    return ["send", "track.csv", *SITE, "--mount", os.environ["URL"], *limits]
+
+
+@dataclass
+class Answer:
+    status: int
+    headers: dict = field(default_factory=dict)
+    body: bytes = b""
+    version: str = "HTTP/1.0"
+
+
+@dataclass
+class Request:
+    arrived_at: float
+    body: str
+    answer: Answer
 
 
 @contextmanager
-def serving(controller):
-    with HTTPServer(("127.0.0.1", int(os.environ["PORT"])), controller) as server:
+def serving(answer_to):
+    """Runs a controller that answers by `answer_to(position, body)`, and yields its requests."""
+    requests = []
+
+    class Controller(BaseHTTPRequestHandler):
+        def do_POST(self):
+            body = self.rfile.read(int(self.headers["content-length"])).decode()
+            answer = answer_to(len(requests), body)
+            requests.append(Request(time.monotonic(), body, answer))
+
+            self.protocol_version = answer.version
+            self.send_response(answer.status)
+            for name, value in answer.headers.items():
+                self.send_header(name, value)
+            self.end_headers()
+            self.wfile.write(answer.body)
+
+        def log_message(self, *_):
+            pass
+
+    with HTTPServer(("127.0.0.1", int(os.environ["PORT"])), Controller) as server:
         threading.Thread(target=server.serve_forever, daemon=True).start()
-        yield
+        yield requests
         server.shutdown()
+
+
+def accepted_batches(requests):
+    return [json.loads(sent.body)["waypoints"] for sent in requests if sent.answer.status < 300]
+
+
+def gaps(requests):
+    return [later.arrived_at - earlier.arrived_at for earlier, later in zip(requests, requests[1:])]
 
 
 def test_command_line():
@@ -67,88 +110,51 @@ def test_command_line():
 
 
 def test_streaming():
-    arrivals, accepted = [], []
-
-    class Controller(QuietHandler):
-        def do_POST(self):
-            arrivals.append(time.monotonic())
-            body = json.loads(self.rfile.read(int(self.headers["content-length"])))
-            if len(arrivals) == 2:
-                self.send_response(429)
-                self.send_header("Retry-After", "1")
-            else:
-                accepted.append(body["waypoints"])
-                self.send_response(202)
-            self.end_headers()
-
     write_vega()
-    limits = ["--batch-size", "3", "--requests", "5", "--per", "1s"]
-    with serving(Controller):
-        run("send", "track.csv", *SITE, "--mount", os.environ["URL"], *limits)
+    busy = Answer(429, {"Retry-After": "1"})
+    with serving(lambda position, _: busy if position == 1 else Answer(202)) as requests:
+        run(*send_arguments(batch_size=3, requests_a_second=5))
 
-    assert sum(accepted, []) == planned_waypoints()
-    assert len(accepted) > 2 and all(len(batch) <= 3 for batch in accepted)
-    assert all(later - earlier >= 0.2 for earlier, later in zip(arrivals, arrivals[1:]))
-    assert arrivals[2] - arrivals[1] >= 1
+    batches = accepted_batches(requests)
+    assert sum(batches, []) == planned_waypoints()
+    assert len(batches) > 2 and all(len(batch) <= 3 for batch in batches)
+    assert min(gaps(requests)) >= 0.2 and gaps(requests)[1] >= 1
 
 
 def test_staying():
     """The news comes through a real pipe before the stay, and the exit after it."""
-    arrivals = []
-
-    class Controller(QuietHandler):
-        def do_POST(self):
-            self.rfile.read(int(self.headers["content-length"]))
-            arrivals.append(time.monotonic())
-            self.send_response(200)
-            self.send_header("Retry-After", "2")
-            self.end_headers()
-
     write_vega()
-    limits = ["--batch-size", "100", "--requests", "10", "--per", "1s"]
-    command = [os.environ["PROGRAM"], "send", "track.csv", *SITE, "--mount", os.environ["URL"]]
-    with serving(Controller), subprocess.Popen(
-        command + limits, stdout=subprocess.PIPE, stderr=subprocess.STDOUT, text=True
+    command = [os.environ["PROGRAM"], *send_arguments(batch_size=100, requests_a_second=10)]
+    with serving(lambda *_: Answer(200, {"Retry-After": "2"})) as requests, subprocess.Popen(
+        command, stdout=subprocess.PIPE, stderr=subprocess.STDOUT, text=True
     ) as tool:
         lines = [tool.stdout.readline() for _ in range(5)]
-        assert time.monotonic() - arrivals[0] < 2
+        assert time.monotonic() - requests[0].arrived_at < 2
         assert lines[3:] == [
             "Batch 1 of 1 accepted\n",
             "keyhole: the controller asked for a wait, so staying for 2s\n",
         ]
         assert tool.wait(60) == 0
-        assert time.monotonic() - arrivals[0] >= 2 and len(arrivals) == 1
+        assert time.monotonic() - requests[0].arrived_at >= 2 and len(requests) == 1
 
 
 def test_unreadable_wait_and_late_batch():
     """Last year's track, and a 429 whose Transfer-Encoding hides its headers from the client."""
-    arrivals = []
-
-    class Controller(QuietHandler):
-        protocol_version = "HTTP/1.1"
-
-        def do_POST(self):
-            self.rfile.read(int(self.headers["content-length"]))
-            arrivals.append(time.monotonic())
-            if len(arrivals) == 1:
-                self.send_response(429)
-                self.send_header("Retry-After", "5")
-                self.send_header("Transfer-Encoding", "gzip, chunked")
-                self.end_headers()
-                body = gzip.compress(b"busy")
-                self.wfile.write(b"%x\r\n%s\r\n0\r\n\r\n" % (len(body), body))
-            else:
-                self.send_response(200)
-                self.send_header("Content-Length", "0")
-                self.end_headers()
-            self.close_connection = True
-
     write_vega(years_ahead=-1)
-    limits = ["--batch-size", "100", "--requests", "10", "--per", "1s"]
-    with serving(Controller):
-        done = run("send", "track.csv", *SITE, "--mount", os.environ["URL"], *limits)
+    zipped = gzip.compress(b"busy")
+    script = [
+        Answer(
+            429,
+            {"Retry-After": "5", "Transfer-Encoding": "gzip, chunked"},
+            b"%x\r\n%s\r\n0\r\n\r\n" % (len(zipped), zipped),
+            version="HTTP/1.1",
+        ),
+        Answer(200, {"Content-Length": "0"}, version="HTTP/1.1"),
+    ]
+    with serving(lambda position, _: script[position]) as requests:
+        done = run(*send_arguments(batch_size=100, requests_a_second=10))
 
-    assert len(arrivals) == 2 and arrivals[1] - arrivals[0] >= 10
+    assert len(requests) == 2 and gaps(requests)[0] >= 10
     assert done.stderr.splitlines() == [
         "keyhole: couldn't read the wait in the controller's answer, so counting it as 10s",
         "keyhole: the controller is busy, so waiting 10s",
@@ -158,25 +164,13 @@ def test_unreadable_wait_and_late_batch():
 
 def test_tenths():
     """A controller that answers 400 to anything longer than tenths."""
-    accepted = []
-
-    class Controller(QuietHandler):
-        def do_POST(self):
-            body = self.rfile.read(int(self.headers["content-length"])).decode()
-            is_too_long = re.search(r"\.\d\d", body)
-            if not is_too_long:
-                accepted.extend(json.loads(body)["waypoints"])
-            self.send_response(400 if is_too_long else 200)
-            self.end_headers()
-
     write_vega()
-    limits = ["--batch-size", "3", "--requests", "20", "--per", "1s"]
-    command = ["send", "track.csv", *SITE, "--mount", os.environ["URL"], *limits]
-    with serving(Controller):
-        run(*command, exit_code=3)
-        run(*command, "--decimals", "1")
+    arguments = send_arguments(batch_size=3, requests_a_second=20)
+    with serving(lambda _, body: Answer(400 if re.search(r"\.\d\d", body) else 200)) as requests:
+        run(*arguments, exit_code=3)
+        run(*arguments, "--decimals", "1")
 
-    assert accepted == planned_waypoints("--decimals", "1")
+    assert sum(accepted_batches(requests), []) == planned_waypoints("--decimals", "1")
 
 
 def test_large_track():
