@@ -29,6 +29,7 @@ fn steepness(pass: Pass, time_ms: UnixMs) -> F64 {
 }
 
 // When the target is nearest the zenith or the nadir, judged from `reach_ms` away on either side.
+// Seen that way, it has to approach only once in that time.
 fn closest_approach_ms(pass: Pass, from_ms: UnixMs, to_ms: UnixMs, reach_ms: Size) -> UnixMs {
   var early = from_ms, late = to_ms
   while early < late {
