@@ -15,9 +15,21 @@ with scenarios
 
 // ## The examples in README.md
 
-test "the example in README.md prints what it says" {
+test "the first example in README.md prints what it says" {
   with_tool(() => {
-    expect run_command("plan {vega_pass}").stderr == vega_summary
+    outcome = run_command("plan {vega_pass}")
+    expect outcome.stderr == vega_summary
+      and outcome.stdout.lines() == [
+        "time,azimuth_deg,altitude_deg",
+        "2027-07-15T03:00:00.000Z,84.498311,75.392507",
+        "2027-07-15T04:00:04.480Z,90.994504,87.091004",
+        "2027-07-15T04:12:01.280Z,100.593459,89.414325",
+        "2027-07-15T04:14:33.856Z,144.317309,89.864629",
+        "2027-07-15T04:16:12.160Z,245.554557,89.735176",
+        "2027-07-15T04:21:33.696Z,265.633357,88.708419",
+        "2027-07-15T04:48:11.136Z,271.645076,83.517684",
+        "2027-07-15T06:00:00.000Z,278.047710,69.570524",
+      ]
   })
 }
 
