@@ -170,7 +170,7 @@ A late batch is sent all the same, and the exit code doesn't change, but `send` 
     keyhole: batch 6 of 12 was late, so the mount may be off the target
 
 ## What to watch for
-- **The tenth of a degree is on the sky, not on each axis.** Near the zenith the azimuth axis alone can be much further off while the target stays in view: 21° in the first example.
+- **The tenth of a degree is on the sky, not on each axis.** Near the zenith the azimuth axis alone can be much further off while the target stays in view. In the first example, it's over 21° off.
 - **The reported error is the interpolation error alone.** The program uses mean sidereal time and takes UTC for UT1, so the Earth's true turn can add up to 0.009°, which still leaves the mount within a tenth of a degree.
 - **Don't follow a fast target across a leap second.** It's left out of the time between rows, so a satellite that moves a degree a second can be a degree off, with no warning.
 - **Run only one `send` at a time for each controller.** Runs don't share the limit or the waits, and nothing is saved between them.

@@ -161,8 +161,9 @@ fn moved(upright: Plan, limits: Limits, is_flipped: Bool) -> Plan? {
   proof flipping_first_is_the_same(limits, upright.waypoints, facing, is_flipped)
   waypoints = try unwound(facing, limits)
 
-  // This names the turns that the claim says there are.
   spec turns = best_turns(facing, limits)
+
+  // This names the turns that the claim says there are.
   prove is_best_move(limits, upright.waypoints, waypoints, is_flipped, turns)
   proof moving_adds_no_places(upright.waypoints, waypoints, is_flipped, turns, upright.decimals)
 

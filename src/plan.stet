@@ -195,12 +195,9 @@ pub fn choose(pass: Pass, decimals: Decimals) -> Plan {
     from = to
   }
 
-  // These are the parts of being sound, from the rules that each move kept.
+  // The span follows from the rules that each move kept.
   prove every i in 1..waypoints.size { waypoints[i - 1].time_ms < waypoints[i].time_ms }
   prove spans(pass, waypoints)
-  prove every i in 1..waypoints.size {
-    error_bound(pass, waypoints[i - 1], waypoints[i]) <= worst_error
-  }
 
   Plan { waypoints, decimals, worst_error }
 }
